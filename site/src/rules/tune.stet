@@ -1,0 +1,113 @@
+// A tune, with its marked ending and the joins that its writer has forbidden. Bars are counted from
+// 0 in the code, and from 1 on the page.
+import json { Json }
+import ./bar { Bar }
+
+pub const max_bars = 32
+
+pub type BarIndex = Int where 0 <= it < max_bars
+
+// A jump from the end of the bar `from` to the start of the bar `to`.
+pub data Join { from: BarIndex, to: BarIndex }
+
+// The ending is the bars from `ending` to the last.
+pub type Tune {
+  pub readonly bars: List<Bar>,
+  pub readonly ending: BarIndex,
+  pub readonly forbidden: List<Join> = [],
+}
+  claim @ending < @bars.size <= max_bars
+  claim every join in @forbidden { join.from < @bars.size and join.to < @bars.size }
+
+Join is Json
+pub Tune is Json
+
+pub fn Join.is_repeat(self) -> Bool { @to <= @from }
+
+// How many bars the jump plays again, or leaves out.
+pub fn Join.span(self) -> Int { (@from + 1 - @to).abs() }
+
+pub fn Tune.new(take bars: List<Bar>, ending: BarIndex) -> Tune {
+  require ending < bars.size <= max_bars
+
+  Tune { bars, ending }
+}
+
+pub fn Tune.set_bar(edit self, index: BarIndex, take bar: Bar) {
+  require index < @bars.size
+
+  @bars[index] = bar
+}
+
+pub fn Tune.mark_ending(edit self, index: BarIndex) {
+  require index < @bars.size
+
+  @ending = index
+}
+
+pub fn Tune.forbid(edit self, join: Join) {
+  require join.from < @bars.size and join.to < @bars.size
+  claim @forbidden.has(join)
+  claim every other in old @forbidden { @forbidden.has(other) }
+
+  if not @forbidden.has(join) { @forbidden.push(join) }
+}
+
+pub fn Tune.allow(edit self, join: Join) {
+  claim @forbidden == (old @forbidden).filter(other => other != join)
+
+  @forbidden.retain(other => other != join)
+}
+
+// Puts a bar at `index`. The ending's mark and the forbidden joins stay with their bars.
+pub fn Tune.insert(edit self, index: BarIndex, take bar: Bar) {
+  require index <= @bars.size < max_bars
+  claim every i, kept in old @bars { @bars[after_insert(i, index)] == kept }
+  claim @ending == after_insert(old @ending, index)
+  claim every join in old @forbidden {
+    @forbidden.any(
+      moved => moved.from == after_insert(join.from, index)
+        and moved.to == after_insert(join.to, index)
+    )
+  }
+
+  @forbidden = @forbidden.map(join => Join {
+    from: after_insert(join.from, index),
+    to: after_insert(join.to, index),
+  })
+
+  @ending = after_insert(@ending, index)
+  @bars.insert(index, bar)
+}
+
+// Takes out a bar. The joins between the other bars stay forbidden.
+pub fn Tune.remove(edit self, index: BarIndex) {
+  require index < @bars.size and @bars.size > 1
+  claim every i, kept in old @bars { i == index or @bars[after_remove(i, index)] == kept }
+  claim old @ending == index or @ending == after_remove(old @ending, index)
+  claim every join in old @forbidden {
+    join.from == index
+      or join.to == index
+      or @forbidden.any(
+        moved => moved.from == after_remove(join.from, index)
+          and moved.to == after_remove(join.to, index)
+      )
+  }
+
+  kept = @forbidden.filter(join => join.from != index and join.to != index)
+  @forbidden = kept.map(join => Join {
+    from: after_remove(join.from, index),
+    to: after_remove(join.to, index),
+  })
+
+  _ = @bars.remove(index)
+  @ending = min(after_remove(@ending, index), @bars.size - 1)
+}
+
+fn after_insert(bar: BarIndex, inserted: BarIndex) -> Int {
+  if bar >= inserted { bar + 1 } else { bar }
+}
+
+fn after_remove(bar: BarIndex, removed: BarIndex) -> BarIndex {
+  if bar > removed { bar - 1 } else { bar }
+}
