@@ -1,0 +1,106 @@
+// Builds the version for a gap of any length.
+import ./joins
+import ./pace { Pace, Tempo, fills }
+import ./routes { Routes, finds_every_route, is_route }
+import ./show { Show }
+import ./timeline { Time }
+import ./tune { BarIndex }
+import ./version { Version }
+
+// Straying 1% from the written tempo is as bad as a join that's this many points less smooth.
+const cost_per_percent = 5
+
+// `longest` is the longest gap that the routes have been worked out for.
+pub type Fitter {
+  pub readonly pace: Pace,
+  pub readonly ending: BarIndex,
+  pub readonly longest: Time,
+  pub readonly routes: Routes,
+}
+  claim @pace.most_bars(@longest) <= @routes.most_bars()
+
+data Choice { count: Size, tempo: Tempo, cost: i128 }
+
+pub fn Fitter.new(show: Show, longest: Time) -> Fitter {
+  moves = joins.moves(show.tune, show.threshold)
+  routes = Routes(moves, show.tune.bars.size - 1, show.pace.most_bars(longest))
+  Fitter { pace: show.pace, ending: show.tune.ending, longest, routes }
+}
+
+// A version begins at the top of the tune, unless it has room for nothing but the ending.
+pub fn Fitter.first_bar(self, count: Size) -> BarIndex {
+  if count == @routes.goal + 1 - @ending { @ending } else { 0 }
+}
+
+pub spec fn Fitter.accepts(self, gap: Time, version: Version) -> Bool {
+  is_route(@routes.moves, @routes.goal, version.bars)
+    and version.bars[0] == @first_bar(version.bars.size)
+    and fills(@pace, gap, version.bars.size, version.tempo)
+}
+
+pub fn Fitter.fit(self, gap: Time) -> Version? {
+  require gap <= @longest
+  claim if result is some(version) { @accepts(gap, version) }
+  claim if result is none {
+    every version: Version { not @accepts(gap, version) }
+  }
+
+  choice = @best_choice(gap) else {
+    prove every version: Version { not @accepts(gap, version) } by {
+      if @accepts(gap, version) {
+        finds_every_route(@routes, version.bars)
+        prove @choice(gap, version.bars.size) is not none
+      }
+    }
+
+    return none
+  }
+
+  Version { bars: @routes.cheapest(@first_bar(choice.count), choice.count), tempo: choice.tempo }
+}
+
+// The nearest lengths of gap that could be filled, below and above this one.
+pub fn Fitter.shorter_fit(self, gap: Time) -> Time? {
+  require gap <= @longest
+
+  for length in reverse 0..gap {
+    if @best_choice(length) is not none { return length }
+  }
+
+  none
+}
+
+pub fn Fitter.longer_fit(self, gap: Time) -> Time? {
+  for length in gap + 1..=@longest {
+    if @best_choice(length) is not none { return length }
+  }
+
+  none
+}
+
+// Weighs each number of bars by the joins and the change of tempo that it would take.
+fn Fitter.best_choice(self, gap: Time) -> Choice? {
+  require gap <= @longest
+  claim match result {
+    some(best) => 1 <= best.count <= @pace.most_bars(gap) and @choice(gap, best.count) == best
+    none => every count in 1..=@pace.most_bars(gap) { @choice(gap, count) is none }
+  }
+
+  var best: Choice? = none
+  for count in 1..=@pace.most_bars(gap) {
+    choice = @choice(gap, count) else continue
+    if best is some(other) and other.cost <= choice.cost { continue }
+    best = choice
+  }
+
+  best
+}
+
+fn Fitter.choice(self, gap: Time, count: Size) -> Choice? {
+  require gap <= @longest and 1 <= count <= @pace.most_bars(gap)
+
+  route_cost = try @routes.cost(@first_bar(count), count)
+  tempo = try @pace.tempo_for(gap, count)
+  strain = (tempo - @pace.written()).abs() * cost_per_percent / @pace.bpm
+  Choice { count, tempo, cost: i128(route_cost) + strain }
+}

@@ -1,0 +1,53 @@
+import ./sketch
+import ./timeline { Timeline }
+import ./tune { Join }
+
+// Two copies of a two-bar phrase, then a bar that's like no other, and a one-bar ending. Each bar
+// takes two seconds.
+fn phrase_twice() -> Show {
+  (call, answer) = ("C C5 - - -", "F# . . . . C5 - - -")
+  tune = sketch.tune([call, answer, call, answer, "D . D4 . D4", "Ab C6 . C6 . C6"], 5)
+  Show { tune, pace: Pace { bpm: 120 }, timeline: Timeline(600), threshold: 90 }
+}
+
+fn bars_for(show: Show, gap: Time) -> Text? {
+  version = try Fitter(show, 600).fit(gap)
+  version.bars.map(bar => "{bar + 1}").join("")
+}
+
+test "the tune is played as written if it fits" {
+  expect Fitter(phrase_twice(), 600).fit(125) == Version { bars: [0, 1, 2, 3, 4, 5], tempo: 12_000 }
+}
+
+test "bars are skipped for a short gap, and repeated for a long one" {
+  expect bars_for(phrase_twice(), 85) == "1456"
+
+  // Several seamless repeats tie here, and the one that lets the tune run on longest is taken.
+  expect bars_for(phrase_twice(), 165) == "12323456"
+}
+
+test "the shortest gap gets the ending alone" { expect bars_for(phrase_twice(), 25) == "6" }
+
+test "a forbidden join is replaced by another, until there are none left" {
+  var show = phrase_twice()
+  show.tune.forbid(Join { from: 0, to: 3 })
+  expect bars_for(show, 85) is none
+  show.threshold = 70
+  expect bars_for(show, 85) == "1256"
+}
+
+test "a gap that can't be filled has its nearest lengths that can" {
+  fitter = Fitter(phrase_twice(), 600)
+  expect fitter.fit(105) is none
+
+  // Four bars take 8.33 s at the slowest, and six take 11.54 s at the fastest.
+  expect fitter.shorter_fit(105) == 93 and fitter.longer_fit(105) == 118
+  expect fitter.shorter_fit(10) is none
+}
+
+test "of two lengths that take as many joins, the one that's nearer the tempo wins" {
+  tune = sketch.tune(["C", "C", "C", "C", "C", "C", "C", "C", "G7 G5"], 8)
+  show = Show { ..phrase_twice(), tune, pace: Pace { bpm: 120, leeway: 10 } }
+  version = Fitter(show, 600).fit(265) else panic("it should fit")
+  expect version.bars.size == 13 and version.tempo == 12_000 and version.splices().size == 1
+}

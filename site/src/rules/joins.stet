@@ -1,0 +1,75 @@
+// Where a version may go at the end of each bar.
+import ./likeness { Percent, smoothness }
+import ./routes { Move, has_move }
+import ./tune { BarIndex, Join, Tune }
+
+// Every splice costs this much, so a version plays on rather than jump for no reason.
+const splice_cost = 12
+
+pub data ScoredJoin { join: Join, smoothness: Percent }
+
+// A jump may land on the ending's first bar, but it never leaves the ending or lands inside it.
+pub fn is_jump(tune: Tune, join: Join) -> Bool {
+  join.from < tune.ending and join.to <= tune.ending and join.to != join.from + 1
+}
+
+// The jumps that would pass unnoticed, whether or not they've been forbidden.
+pub fn find(tune: Tune, threshold: Percent) -> List<ScoredJoin> {
+  claim every found in result {
+    is_smooth_jump(tune, threshold, found.join) and found.smoothness == smoothness(tune, found.join)
+  }
+
+  claim every join: Join {
+    if is_smooth_jump(tune, threshold, join) { lists(result, join) }
+  }
+
+  var joins = List<ScoredJoin>()
+  for from in 0..tune.ending {
+    invariant every join: Join {
+      if join.from < from and is_smooth_jump(tune, threshold, join) { lists(joins, join) }
+    }
+
+    for to in 0..=tune.ending {
+      invariant every join: Join {
+        is_done = join.from < from or (join.from == from and join.to < to)
+        if is_done and is_smooth_jump(tune, threshold, join) { lists(joins, join) }
+      }
+
+      join = Join { from, to }
+      if not is_jump(tune, join) { continue }
+      score = smoothness(tune, join)
+      if score >= threshold { joins.push(ScoredJoin { join, smoothness: score }) }
+    }
+  }
+
+  joins
+}
+
+spec fn lists(joins: [ScoredJoin], join: Join) -> Bool { joins.any(found => found.join == join) }
+
+pub spec fn is_smooth_jump(tune: Tune, threshold: Percent, join: Join) -> Bool {
+  is_jump(tune, join) and smoothness(tune, join) >= threshold
+}
+
+pub spec fn may_follow(tune: Tune, threshold: Percent, from: BarIndex, to: BarIndex) -> Bool {
+  join = Join { from, to }
+  (to == from + 1 and to < tune.bars.size)
+    or (is_smooth_jump(tune, threshold, join) and not tune.forbidden.has(join))
+}
+
+pub fn moves(tune: Tune, threshold: Percent) -> List<Move> {
+  claim every from: BarIndex {
+    every to: BarIndex {
+      has_move(result, from, to) == may_follow(tune, threshold, from, to)
+    }
+  }
+
+  var allowed = List.filled_by(tune.bars.size - 1, from => Move { from, to: from + 1, cost: 0 })
+  for found in find(tune, threshold) {
+    if tune.forbidden.has(found.join) { continue }
+    cost = u16(splice_cost + 100 - found.smoothness)
+    allowed.push(Move { from: found.join.from, to: found.join.to, cost })
+  }
+
+  allowed
+}
