@@ -1,7 +1,7 @@
 // Builds the version for a gap of any length.
 import ./joins
 import ./pace { Pace, Tempo, fills }
-import ./routes { Routes, finds_every_route, is_route }
+import ./routes { Routes, finds_every_route, has_move, is_route }
 import ./show { Show }
 import ./timeline { Time }
 import ./tune { BarIndex }
@@ -22,9 +22,22 @@ pub type Fitter {
 data Choice { count: Size, tempo: Tempo, cost: i128 }
 
 pub fn Fitter.new(show: Show, longest: Time) -> Fitter {
+  claim result.is_for(show) and result.longest == longest
+
   moves = joins.moves(show.tune, show.threshold)
   routes = Routes(moves, show.tune.bars.size - 1, show.pace.most_bars(longest))
   Fitter { pace: show.pace, ending: show.tune.ending, longest, routes }
+}
+
+pub spec fn Fitter.is_for(self, show: Show) -> Bool {
+  @pace == show.pace
+    and @ending == show.tune.ending
+    and @routes.goal == show.tune.bars.size - 1
+    and every from: BarIndex {
+      every to: BarIndex {
+        has_move(@routes.moves, from, to) == joins.may_follow(show.tune, show.threshold, from, to)
+      }
+    }
 }
 
 // A version begins at the top of the tune, unless it has room for nothing but the ending.

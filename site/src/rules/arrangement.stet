@@ -1,0 +1,61 @@
+// A show, with the music for each of its gaps. Whatever the page draws or plays comes from here.
+import ./fitter { Fitter }
+import ./promises { acceptable_keeps_promises, is_acceptable, keeps_promises }
+import ./show { Show }
+import ./timeline { Span, Time, max_length }
+import ./version { Version }
+
+// How much longer a gap is tried, when looking for a length that would fit.
+const lookahead = 800
+
+// `versions` has an item for each gap, which is none if that gap can't be fitted.
+pub type Arrangement {
+  pub readonly show: Show,
+  pub readonly versions: List<Version?>,
+  fitter: Fitter,
+}
+  claim @versions.size == @show.timeline.breaks.size + 1
+  claim every index, version in @versions { is_settled(@show, @show.timeline.gap(index), version) }
+
+// A version keeps every promise, and a gap goes without one only if none at all would do.
+pub spec fn is_settled(show: Show, gap: Span, found: Version?) -> Bool {
+  match found {
+    some(version) => is_acceptable(show, gap, version) and keeps_promises(show, gap, version)
+    none => every version: Version { not is_acceptable(show, gap, version) }
+  }
+}
+
+pub fn Arrangement.new(take show: Show) -> Arrangement {
+  claim result.show == show
+
+  fitter = Fitter(show, min(show.timeline.length + lookahead, max_length))
+  versions = List.filled_by(show.timeline.breaks.size + 1, index => fit_gap(show, fitter, index))
+  Arrangement { show, versions, fitter }
+}
+
+fn fit_gap(show: Show, fitter: Fitter, index: Size) -> Version? {
+  require index <= show.timeline.breaks.size and show.timeline.length <= fitter.longest
+  proved require fitter.is_for(show)
+  claim is_settled(show, show.timeline.gap(index), result)
+
+  found = fitter.fit(show.timeline.gap(index).length())
+  if found is some(version) {
+    proof acceptable_keeps_promises(show, index, version)
+  }
+
+  found
+}
+
+pub fn Arrangement.gap(self, index: Size) -> Span { @show.timeline.gap(index) }
+
+// Two breaks that touch leave an empty gap, which needs no music.
+pub fn Arrangement.is_flagged(self, index: Size) -> Bool {
+  @versions[index] is none and @gap(index).length() > 0
+}
+
+// The nearest lengths, shorter and longer, that a gap could be given so that it would fit.
+pub fn Arrangement.remedies(self, index: Size) -> List<Time> {
+  length = @gap(index).length()
+  nearest = [@fitter.shorter_fit(length), @fitter.longer_fit(length)].filter_map(found => found)
+  nearest.filter(other => @show.timeline.can_resize_gap(index, other))
+}

@@ -1,0 +1,45 @@
+import ./pace { Pace }
+import ./sketch
+import ./timeline { Timeline }
+import ./tune { Join }
+
+type Seconds = Int where 0 <= it <= 40
+type SmallBar = Int where 0 <= it < 6
+
+// Any jump will do here, unless it's forbidden.
+fn show_with(pace: Pace, breaks: [(Seconds, Seconds)], forbidden: [(SmallBar, SmallBar)]) -> Show {
+  var tune = sketch.tune(["C C5", "F F5", "C E5", "G7 D5", "G7 B4", "C C5"], 4)
+  for (from, to) in forbidden { tune.forbid(Join { from, to }) }
+  var timeline = Timeline(450)
+  for (start, length) in breaks {
+    gap = timeline.gap_at(start * 10) else continue
+    _ = timeline.lay(gap, Span { start: start * 10, end: start * 10 + length })
+  }
+
+  Show { tune, pace, timeline, threshold: 0 }
+}
+
+test "each gap gets a version, is flagged, or is empty" {
+  arranged = Arrangement(show_with(Pace { bpm: 120 }, [(0, 20), (15, 10), (19, 15)], []))
+  expect arranged.versions.map(version => version?.bars.size else 0) == [0, 6, 0, 12]
+  expect [0, 1, 2, 3].filter(index => arranged.is_flagged(index)) == [2]
+  expect arranged.remedies(2) == [41]
+}
+
+test "a remedy makes its gap fit, and leaves the others as they were" (
+  pace: Pace,
+  breaks: [(Seconds, Seconds); 3],
+  forbidden: List<(SmallBar, SmallBar)>,
+) {
+  before = Arrangement(show_with(pace, breaks, forbidden))
+  for index in 0..before.versions.size {
+    if not before.is_flagged(index) { continue }
+    for length in before.remedies(index) {
+      var show = before.show
+      show.timeline.resize_gap(index, length)
+      for other, version in Arrangement(show).versions {
+        expect if other == index { version is not none } else { version == before.versions[other] }
+      }
+    }
+  }
+}

@@ -1,0 +1,81 @@
+// The page's rules, said about a whole show and in the brief's own words. None of this runs.
+import ./joins { may_follow }
+import ./pace { fills }
+import ./show { Show }
+import ./timeline { Span, Time }
+import ./tune { Join, Tune }
+import ./version { Version }
+
+pub spec fn uses_whole_bars(tune: Tune, version: Version) -> Bool {
+  every bar in version.bars { bar < tune.bars.size }
+}
+
+// The version's last bars are all of the ending's bars, in order.
+pub spec fn finishes_with_ending(tune: Tune, version: Version) -> Bool {
+  lead = version.bars.size - (tune.bars.size - tune.ending)
+  lead >= 0 and every i in lead..version.bars.size { version.bars[i] == tune.ending + i - lead }
+}
+
+// Going on to the next bar isn't a join.
+pub spec fn avoids_forbidden_joins(tune: Tune, version: Version) -> Bool {
+  every i in 1..version.bars.size {
+    join = Join { from: version.bars[i - 1], to: version.bars[i] }
+    join.to == join.from + 1 or not tune.forbidden.has(join)
+  }
+}
+
+pub spec fn keeps_tempo(show: Show, version: Version) -> Bool {
+  show.pace.bpm * (100 - show.pace.leeway) <= version.tempo
+    and version.tempo <= show.pace.bpm * (100 + show.pace.leeway)
+}
+
+// Each break is over before the version starts, or begins a fifth of a second or more after it
+// ends.
+pub spec fn leaves_announcer_alone(show: Show, start: Time, version: Version) -> Bool {
+  ends_by(start, version, show.timeline.length - 2) and every talk in show.timeline.breaks {
+    talk.end <= start or ends_by(start, version, talk.start - 2)
+  }
+}
+
+// A beat lasts 600 tenths of a second divided by the beats in a minute, which is tempo / 100.
+pub spec fn ends_by(start: Int, version: Version, time: Int) -> Bool {
+  version.bars.size * 4 * 600 * 100 <= (time - start) * version.tempo
+}
+
+// All that it takes for a version to be good enough for a gap.
+pub spec fn is_acceptable(show: Show, gap: Span, version: Version) -> Bool {
+  (tune, bars) = (show.tune, version.bars)
+  bars.size >= 1
+    and bars[0] == (if bars.size == tune.bars.size - tune.ending { tune.ending } else { 0 })
+    and bars[bars.size - 1] == tune.bars.size - 1
+    and every i in 1..bars.size { may_follow(tune, show.threshold, bars[i - 1], bars[i]) }
+    and fills(show.pace, gap.length(), bars.size, version.tempo)
+}
+
+pub spec fn keeps_promises(show: Show, gap: Span, version: Version) -> Bool {
+  uses_whole_bars(show.tune, version)
+    and finishes_with_ending(show.tune, version)
+    and avoids_forbidden_joins(show.tune, version)
+    and keeps_tempo(show, version)
+    and leaves_announcer_alone(show, gap.start, version)
+}
+
+pub proof fn acceptable_keeps_promises(show: Show, index: Size, version: Version) {
+  require index <= show.timeline.breaks.size
+  require is_acceptable(show, show.timeline.gap(index), version)
+  claim keeps_promises(show, show.timeline.gap(index), version)
+
+  walks_back(show, show.timeline.gap(index), version, show.tune.bars.size - show.tune.ending)
+}
+
+// No jump lands inside the ending, so each of its bars can only be reached from the one before.
+proof fn walks_back(show: Show, gap: Span, version: Version, count: Int) {
+  require is_acceptable(show, gap, version)
+  require 1 <= count <= show.tune.bars.size - show.tune.ending
+  claim count <= version.bars.size
+  claim every i in version.bars.size - count..version.bars.size {
+    version.bars[i] == show.tune.bars.size - version.bars.size + i
+  }
+
+  if count > 1 { walks_back(show, gap, version, count - 1) }
+}
