@@ -1,0 +1,6 @@
+import ./arrangement { Arrangement }
+
+test "every gap of every example fits" {
+  arranged = Arrangement(each(Example.all).show())
+  expect arranged.versions.all(version => version is not none)
+}
