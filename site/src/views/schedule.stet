@@ -1,0 +1,37 @@
+// The show laid out in time, with a lane for the music and a lane for the announcer.
+import ../state/studio
+import ./music_lane { MusicLane }
+import ./voice_lane { VoiceLane }
+import ./words
+
+// A long show scrolls sideways, so that its bars stay wide enough to see.
+const least_pixels_per_second = 7
+
+pub view Schedule() {
+  <div class="schedule">
+    <div class="lane-names" aria-hidden="true"><span>"Music"</span><span>"Announcer"</span></div>
+    <div class="scroller">
+      <div
+        class="lanes"
+        style.min-width="{studio.timeline.length * least_pixels_per_second / 10}px"
+      >
+        <Ruler/>
+        <MusicLane/>
+        <VoiceLane/>
+      </div>
+    </div>
+  </div>
+}
+
+view Ruler() {
+  live length = studio.timeline.length
+  live step = if @length <= 150 { 10 } else if @length <= 700 { 50 } else { 100 }
+
+  <div class="ruler">
+    for tick in 0..@length.ceil_div(@step) {
+      <span style.left="{F64(tick * @step) * 100.0 / F64(@length)}%">
+        {words.minutes(tick * @step)}
+      </span>
+    }
+  </div>
+}
