@@ -24,6 +24,7 @@
 }
 
 body {
+  min-height: 100dvh;
   background: radial-gradient(70rem 26rem at 50% -6rem, #45290f, transparent) no-repeat #120e0b;
 }
 

@@ -1,11 +1,47 @@
-import test_tabs { css, open_tab }
+import test_tabs { css, open_tab, wait }
+import ./helpers { bars_in, start_from }
 
 with test_tabs
 
 test "the first screen shows each gap's bars and splices, and the announcer's breaks" {
   tab = open_tab("/")
-  expect tab.texts(css("[aria-label='Gap 1'] .block")).join(" ") == "1 2 3 4 5 18 19 20 21"
-  expect tab.texts(css("[aria-label='Gap 4'] .block")) == ["20", "21"]
+  expect bars_in(tab, 1) == "1 2 3 4 5 18 19 20 21" and bars_in(tab, 4) == "20 21"
   expect tab.count(css("[aria-label='Gap 1'] .splice")) == 1
   expect tab.count(css(".talk")) == 3
+}
+
+test "opening an example can be undone and redone, and outlasts a reload" {
+  tab = open_tab("/")
+  expect tab.is_disabled("Undo")
+  start_from(tab, "Eight blank bars")
+  expect bars_in(tab, 1) == "1 2 3 4 5 6 7 8"
+  tab.press("ctrl+z")
+  expect bars_in(tab, 1) == "1 2 3 4 5 18 19 20 21"
+  tab.click("Redo")
+  tab.reload()
+  expect bars_in(tab, 1) == "1 2 3 4 5 6 7 8"
+}
+
+test "another tab's change is shown, and can't be undone from here" {
+  tab = open_tab("/")
+  start_from(tab, "News on the Hour")
+  start_from(open_tab("/"), "Eight blank bars")
+  wait(1s)
+  expect bars_in(tab, 1) == "1 2 3 4 5 6 7 8" and tab.is_disabled("Undo")
+}
+
+test "a saved show that breaks the rules gives way to the first example" {
+  tab = open_tab("/")
+  start_from(tab, "Eight blank bars")
+  saved = tab.stored(:local, "show") else panic("nothing was saved")
+  tab.store(:local, "show", saved.replace(`"ending":6`, `"ending":8`))
+  tab.reload()
+  expect bars_in(tab, 4) == "20 21"
+}
+
+test "the show can still be changed when the browser's storage is full" {
+  tab = open_tab("/")
+  tab.set_storage_full(true)
+  start_from(tab, "Eight blank bars")
+  expect bars_in(tab, 1) == "1 2 3 4 5 6 7 8"
 }
