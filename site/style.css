@@ -85,3 +85,16 @@ h2 {
   color: var(--muted-foreground);
   font-size: 0.85rem;
 }
+
+.join-name {
+  color: var(--skip);
+  font-variant-numeric: tabular-nums;
+  white-space: nowrap;
+}
+
+.join-name.repeat { color: var(--repeat); }
+
+.join-buttons {
+  display: inline-flex;
+  gap: 0.35rem;
+}

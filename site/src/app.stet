@@ -1,9 +1,12 @@
 import widgets/shortcuts
 import widgets/toasts
 import widgets/tooltips
+import ./state/selection
 import ./state/studio
+import ./views/gap_panel { GapPanel }
 import ./views/schedule { Schedule }
 import ./views/toolbar { Toolbar }
+import ./views/verdict { Verdict }
 
 type Command = undo | redo
 
@@ -35,7 +38,9 @@ view Page() {
     <main>
       <section class="panel" aria-label="The show">
         <Schedule/>
+        <Verdict/>
       </section>
+      if selection.part is :gap(index) { <GapPanel index={index}/> }
     </main>
     <toasts.ToastList/>
     <tooltips.Tooltips/>

@@ -1,4 +1,30 @@
-import test_tabs { BrowserTab, css }
+import json
+import test_tabs { BrowserTab, css, open_tab }
+import ./rules/pace { Pace }
+import ./rules/show { Show }
+import ./rules/sketch
+import ./rules/timeline { Span, Time, Timeline }
+
+// A show that's easy to work out by hand. Its bars take two seconds each, bars 3 and 4 are copies
+// of bars 1 and 2, and bar 6 is the ending. Its only joins are 1 → 4, 2 → 1 and 3 → 2.
+pub fn phrase_show(length: Time, breaks: [(Time, Time)]) -> Show {
+  (call, answer) = ("C C5 - - -", "F# . . . . C5 - - -")
+  tune = sketch.tune([call, answer, call, answer, "D . D4 . D4", "Ab C6 . C6 . C6"], 5)
+  var timeline = Timeline(length)
+  for gap, (start, end) in breaks { _ = timeline.lay(gap, Span { start, end }) }
+  Show { tune, pace: Pace { bpm: 120 }, timeline, threshold: 90 }
+}
+
+pub fn open_show(show: Show) -> BrowserTab {
+  tab = open_tab("/")
+  tab.store(:local, "show", json.encode(show))
+  tab.reload()
+  tab
+}
+
+pub fn open_phrase_show(length: Time, breaks: [(Time, Time)]) -> BrowserTab {
+  open_show(phrase_show(length, breaks))
+}
 
 // The bars that the timeline draws in a gap, which is counted from 1.
 pub fn bars_in(tab: BrowserTab, gap: Int) -> Text {

@@ -53,9 +53,17 @@ pub fn Arrangement.is_flagged(self, index: Size) -> Bool {
   @versions[index] is none and @gap(index).length() > 0
 }
 
-// The nearest lengths, shorter and longer, that a gap could be given so that it would fit.
+pub fn Arrangement.flagged(self) -> List<Size> {
+  claim every index in 0..@versions.size { result.has(index) == @is_flagged(index) }
+
+  List.filled_by(@versions.size, index => Size(index)).filter(index => @is_flagged(index))
+}
+
+// The nearest lengths, shorter and longer, that would clear a gap's flag. If it's too short for any
+// music, it can be closed up.
 pub fn Arrangement.remedies(self, index: Size) -> List<Time> {
   length = @gap(index).length()
-  nearest = [@fitter.shorter_fit(length), @fitter.longer_fit(length)].filter_map(found => found)
+  var nearest: List<Time> = [@fitter.shorter_fit(length) else 0]
+  if @fitter.longer_fit(length) is some(longer) { nearest.push(longer) }
   nearest.filter(other => @show.timeline.can_resize_gap(index, other))
 }

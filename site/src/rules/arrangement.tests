@@ -22,8 +22,8 @@ fn show_with(pace: Pace, breaks: [(Seconds, Seconds)], forbidden: [(SmallBar, Sm
 test "each gap gets a version, is flagged, or is empty" {
   arranged = Arrangement(show_with(Pace { bpm: 120 }, [(0, 20), (15, 10), (19, 15)], []))
   expect arranged.versions.map(version => version?.bars.size else 0) == [0, 6, 0, 12]
-  expect [0, 1, 2, 3].filter(index => arranged.is_flagged(index)) == [2]
-  expect arranged.remedies(2) == [41]
+  expect arranged.flagged() == [2]
+  expect arranged.remedies(2) == [0, 41]
 }
 
 test "a remedy makes its gap fit, and leaves the others as they were" (
@@ -38,7 +38,11 @@ test "a remedy makes its gap fit, and leaves the others as they were" (
       var show = before.show
       show.timeline.resize_gap(index, length)
       for other, version in Arrangement(show).versions {
-        expect if other == index { version is not none } else { version == before.versions[other] }
+        expect if other == index {
+          (version is none) == (length == 0)
+        } else {
+          version == before.versions[other]
+        }
       }
     }
   }

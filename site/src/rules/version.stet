@@ -1,5 +1,5 @@
 // The music for one gap.
-import ./pace { Tempo }
+import ./pace { Tempo, bar_time }
 import ./tune { BarIndex, Join }
 
 // The bars to play, in order, and all at one tempo.
@@ -27,3 +27,13 @@ pub fn Version.splices(self) -> List<Splice> {
 
   splices
 }
+
+// How many times each join is taken, in the order that they're first heard.
+pub fn Version.join_counts(self) -> Map<Join, Int> {
+  var counts = Map<Join, Int>()
+  for splice in @splices() { counts.get_or_insert(splice.join, 0) += 1 }
+  counts
+}
+
+// To the nearest tenth of a second.
+pub fn Version.length(self) -> Int { (@bars.size * bar_time + @tempo / 2) / @tempo }

@@ -14,6 +14,13 @@
   background: var(--well);
 }
 
+.gap[aria-pressed="true"] {
+  outline: 2px solid var(--paper);
+  outline-offset: 1px;
+}
+
+.gap:focus-visible { outline: 3px solid var(--gold); }
+
 .block {
   position: absolute;
   inset-block: 0;

@@ -3,6 +3,7 @@ import icons { Icon }
 import ../rules/pace { bar_time }
 import ../rules/timeline { Span }
 import ../rules/version { Version }
+import ../state/selection
 import ../state/studio
 import ./colors { bar_hue }
 
@@ -25,6 +26,8 @@ view Gap(index: Size, gap: Span, version: Version?) {
     style.left="{F64(gap.start) * @percent}%"
     style.width="{F64(gap.length()) * @percent}%"
     aria-label={if version is none { "Gap {index + 1}, doesn't fit" } else { "Gap {index + 1}" }}
+    aria-pressed={selection.part == :gap(index)}
+    on.click={selection.pick_part(:gap(index))}
   >
     match version {
       some(music) => <Bars gap={gap} version={music}/>

@@ -15,6 +15,11 @@ pub fn bpm(tempo: Tempo) -> Text {
   if tempo % 100 == 0 { "{tempo / 100}" } else { "{tempo / 100}.{(tempo % 100).zero_pad(2)}" }
 }
 
+pub fn tempo_range(pace: Pace) -> Text {
+  if pace.leeway == 0 { return "{pace.bpm} bpm" }
+  "{bpm(pace.slowest())} to {bpm(pace.fastest())} bpm"
+}
+
 pub fn tempo_change(pace: Pace, tempo: Tempo) -> Text {
   if tempo == pace.written() { return "as written" }
   percent = F64((tempo - pace.written()).abs()) / F64(pace.bpm)
