@@ -1,6 +1,8 @@
+import icons { Icon }
 import widgets/shortcuts
 import widgets/toasts
 import widgets/tooltips
+import ./state/breaks
 import ./state/selection
 import ./state/studio
 import ./views/gap_panel { GapPanel }
@@ -8,17 +10,19 @@ import ./views/schedule { Schedule }
 import ./views/toolbar { Toolbar }
 import ./views/verdict { Verdict }
 
-type Command = undo | redo
+type Command = undo | redo | cancel
 
 const commands: List<shortcuts.Command<Command>> = [
   shortcuts.Command { id: :undo, label: "Undo", keys: "mod+z" },
   shortcuts.Command { id: :redo, label: "Redo", keys: "mod+shift+z" },
+  shortcuts.Command { id: :cancel, label: "Give up a drag", keys: "escape" },
 ]
 
 fn run(command: Command) {
   match command {
     :undo => studio.undo_step()
     :redo => studio.redo_step()
+    :cancel => studio.cancel_drag()
   }
 }
 
@@ -38,7 +42,15 @@ view Page() {
     <main>
       <section class="panel" aria-label="The show">
         <Schedule/>
-        <Verdict/>
+        <footer class="row">
+          <button class="small" on.click={breaks.add()}>
+            <Icon name={icons.mic}/>"Add a break"
+          </button>
+          <p class="hint">
+            "Drag along the announcer’s lane to lay a break. Drag a break, or its edges, and the music refits."
+          </p>
+          <div class="end"><Verdict/></div>
+        </footer>
       </section>
       if selection.part is :gap(index) { <GapPanel index={index}/> }
     </main>

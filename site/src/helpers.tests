@@ -35,3 +35,11 @@ pub fn start_from(tab: BrowserTab, example: Str) {
   tab.click("Start from…")
   tab.click(example)
 }
+
+pub fn saved_show(tab: BrowserTab) -> Show {
+  json.decode<Show>(tab.stored(:local, "show") else panic("nothing was saved"))
+}
+
+pub fn saved_breaks(tab: BrowserTab) -> List<(Int, Int)> {
+  saved_show(tab).timeline.breaks.map(talk => (Int(talk.start), Int(talk.end)))
+}

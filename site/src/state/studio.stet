@@ -2,8 +2,10 @@
 import storage
 import extra/undo
 import ../rules/arrangement { Arrangement }
+import ../rules/drag { Drag }
 import ../rules/examples { Example }
 import ../rules/show { Show }
+import ../rules/timeline { Time }
 
 live saved = storage.slot("show", Example.breakfast.show(), on.outside_change: forget_history())
 
@@ -12,7 +14,11 @@ var history = undo.History<Show>.new(max_steps: 200)
 // The control that made the latest step, for as long as its changes go on adding to that step.
 var open_step: Text? = none
 
-pub live show = @saved.value
+// A drag shows at once, and is saved when it's let go. Any other change gives it up.
+var drag: Drag? = none
+
+pub live show = dragged(@saved.value, @drag)
+pub live is_dragging = @drag is not none
 pub live tune = @show.tune
 pub live timeline = @show.timeline
 pub live arranged = Arrangement(@show)
@@ -21,6 +27,7 @@ pub live can_redo = @history.can_redo()
 
 // A slider or a text field gives its name as `control`, so that all its changes are undone at once.
 pub fn change(make_change: fn(edit Show), control: Str? = none) {
+  cancel_drag()
   var next = copy @saved.value
   make_change(edit next)
   if next == @saved.value { return }
@@ -32,12 +39,14 @@ pub fn change(make_change: fn(edit Show), control: Str? = none) {
 pub fn close_step() { @open_step = none }
 
 pub fn undo_step() {
+  cancel_drag()
   var next = copy @saved.value
   if @history.undo(edit next) { @saved.set(next) }
   close_step()
 }
 
 pub fn redo_step() {
+  cancel_drag()
   var next = copy @saved.value
   if @history.redo(edit next) { @saved.set(next) }
   close_step()
@@ -45,6 +54,25 @@ pub fn redo_step() {
 
 // Undo mustn't wipe out what another tab has done.
 fn forget_history() {
+  cancel_drag()
   @history.clear()
   close_step()
+}
+
+pub fn begin_drag(drag: Drag) { @drag = drag }
+
+pub fn drag_to(time: Time, is_far: Bool) {
+  if edit @drag is some(drag) and (is_far or drag.to is not none) { drag.to = time }
+}
+
+pub fn finish_drag() {
+  finished = @drag.take() else return
+  change(it => finished.apply(edit it.timeline))
+}
+
+pub fn cancel_drag() { @drag = none }
+
+fn dragged(take show: Show, drag: Drag?) -> Show {
+  if drag is some(held) { held.apply(edit show.timeline) }
+  show
 }

@@ -4,6 +4,8 @@
 }
 
 .lane-names {
+  flex: none;
+  width: 5.2rem;
   display: grid;
   grid-template-rows: var(--block-height) var(--voice-height);
   gap: var(--lane-gap);

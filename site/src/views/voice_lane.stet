@@ -1,10 +1,55 @@
-// The announcer's breaks on the timeline.
+// The announcer's breaks on the timeline, which are laid, moved and trimmed by dragging.
 import icons { Icon }
-import ../rules/timeline { Break }
+import ../rules/drag { Drag, Grip }
+import ../rules/timeline { Break, Time }
+import ../state/breaks
+import ../state/selection
 import ../state/studio
 
+// A press that moves fewer pixels than this is a click.
+const drag_pixels = 4.0
+
+// The part of a break that a press has landed on, while the event bubbles up to the lane.
+var pressed_grip: Grip? = none
+
+// The pointer that's dragging, and where it went down.
+var pointer = (0, 0.0)
+
+pub fn time_under(event: PointerEvent) -> Time {
+  length = studio.timeline.length
+  (event.x / event.width * F64(length)).round().to_int_clamped(0, length)
+}
+
+fn press(event: PointerEvent) {
+  on_break = @pressed_grip.take()
+  if event.button != 0 or studio.is_dragging { return }
+  from = time_under(event)
+  grip = on_break else Grip.new(studio.timeline.gap_at(from) else return)
+  @pointer = (event.id, event.x)
+  studio.begin_drag(Drag { grip, from })
+  selection.pick_part(:talk(grip.index()))
+}
+
+fn follow(event: PointerEvent) {
+  if event.id != @pointer.0 { return }
+  studio.drag_to(time_under(event), is_far: (event.x - @pointer.1).abs() >= drag_pixels)
+}
+
 pub view VoiceLane() {
-  <div class="voice-lane" role="group" aria-label="Announcer">
+  <div
+    id="voice-lane"
+    class="voice-lane"
+    role="group"
+    aria-label="Announcer"
+    tabindex="-1"
+    on.pointerdown={press(event)}
+    on.pointermove={follow(event)}
+    on.pointerup={if event.id == @pointer.0 { studio.finish_drag() }}
+    on.pointercancel={if event.id == @pointer.0 { studio.cancel_drag() }}
+  >
+    if studio.timeline.breaks.is_empty() {
+      <p class="hint">"Drag here to give the announcer a turn."</p>
+    }
     for index, talk in studio.timeline.breaks key index { <Talk index={index} talk={talk}/> }
   </div>
 }
@@ -12,13 +57,33 @@ pub view VoiceLane() {
 view Talk(index: Size, talk: Break) {
   live percent = 100.0 / F64(studio.timeline.length)
 
+  fn press_key(event: KeyEvent) {
+    if event.ctrl or event.meta or event.alt { return }
+    step = if event.shift { 10 } else { 1 }
+    match event.key {
+      "ArrowLeft" => breaks.nudge(index, -step)
+      "ArrowRight" => breaks.nudge(index, step)
+      "Delete" | "Backspace" => breaks.remove(index)
+      else => return
+    }
+
+    event.prevent_default()
+  }
+
   <button
     class="plain talk"
     style.left="{F64(talk.start) * @percent}%"
     style.width="{F64(talk.length()) * @percent}%"
     aria-label="Break {index + 1}"
+    aria-pressed={selection.part == :talk(index)}
+    on.click={selection.pick_part(:talk(index))}
+    on.keydown={press_key(event)}
+    on.keyup={studio.close_step()}
+    on.pointerdown={if @pressed_grip is none { @pressed_grip = :whole(index) }}
   >
+    <span class="grip start" on.pointerdown={@pressed_grip = :start(index)}></span>
     <Icon name={icons.mic}/>
     <span class="script">{talk.words}</span>
+    <span class="grip end" on.pointerdown={@pressed_grip = :end(index)}></span>
   </button>
 }

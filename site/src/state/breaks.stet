@@ -1,0 +1,41 @@
+// Changes to the breaks that are made by a button or a key.
+import widgets/toasts
+import ../rules/drag { usual_break }
+import ../rules/timeline { Span, shortest_break }
+import ./selection
+import ./studio
+
+// Lays a break in the middle of the chosen gap, or else of the longest one.
+pub fn add() {
+  studio.cancel_drag()
+  index = gap_to_split()
+  gap = studio.timeline.gap(index)
+  if gap.length() < shortest_break {
+    return toasts.show("There’s no room for another break. Make the show longer first.")
+  }
+
+  length = min(usual_break, gap.length())
+  start = gap.start + (gap.length() - length) / 2
+  studio.change(it => _ = it.timeline.lay(index, Span { start, end: start + length }))
+  selection.pick_part(:talk(index))
+}
+
+fn gap_to_split() -> Size {
+  lengths = List.filled_by(studio.timeline.breaks.size + 1, i => studio.timeline.gap(i).length())
+  if selection.part is :gap(index) and lengths[index] >= shortest_break { return index }
+  lengths.find_where(length => length == lengths.max()) else panic("a show always has a gap")
+}
+
+pub fn nudge(index: Size, tenths: Int) {
+  if studio.is_dragging { return }
+  start = studio.timeline.breaks[index].start + tenths
+  studio.change(it => it.timeline.slide(index, start), control: "nudge")
+  selection.pick_part(:talk(index))
+}
+
+pub fn remove(index: Size) {
+  if studio.is_dragging { return }
+  studio.change(it => it.timeline.remove(index))
+  selection.pick_part(:gap(index))
+  Window.focus("voice-lane")
+}
