@@ -81,6 +81,17 @@ h2 {
   align-items: center;
 }
 
+.fields {
+  display: grid;
+  grid-template-columns: 1fr 1fr;
+  gap: 0.75rem;
+}
+
+.fields :is(input, select) {
+  width: 100%;
+  min-width: 0;
+}
+
 .hint {
   color: var(--muted-foreground);
   font-size: 0.85rem;

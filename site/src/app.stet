@@ -5,8 +5,10 @@ import widgets/tooltips
 import ./state/breaks
 import ./state/selection
 import ./state/studio
+import ./views/break_panel { BreakPanel }
 import ./views/gap_panel { GapPanel }
 import ./views/schedule { Schedule }
+import ./views/settings { Settings }
 import ./views/toolbar { Toolbar }
 import ./views/verdict { Verdict }
 
@@ -52,7 +54,11 @@ view Page() {
           <div class="end"><Verdict/></div>
         </footer>
       </section>
-      if selection.part is :gap(index) { <GapPanel index={index}/> }
+      match selection.part {
+        :gap(index) => <GapPanel index={index}/>
+        :talk(index) => <BreakPanel key={index} index={index}/>
+      }
+      <Settings/>
     </main>
     <toasts.ToastList/>
     <tooltips.Tooltips/>

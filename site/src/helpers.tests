@@ -43,3 +43,8 @@ pub fn saved_show(tab: BrowserTab) -> Show {
 pub fn saved_breaks(tab: BrowserTab) -> List<(Int, Int)> {
   saved_show(tab).timeline.breaks.map(talk => (Int(talk.start), Int(talk.end)))
 }
+
+pub fn enter(tab: BrowserTab, field: Str, text: Str) {
+  tab.type(field, text)
+  tab.press("enter")
+}

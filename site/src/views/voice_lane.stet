@@ -12,27 +12,43 @@ const drag_pixels = 4.0
 // The part of a break that a press has landed on, while the event bubbles up to the lane.
 var pressed_grip: Grip? = none
 
-// The pointer that's dragging, and where it went down.
-var pointer = (0, 0.0)
+// The pointer that's down, where it went down, and what it took hold of.
+data Press { pointer: Int, x: F64, grip: Grip }
+
+var held: Press? = none
 
 pub fn time_under(event: PointerEvent) -> Time {
   length = studio.timeline.length
   (event.x / event.width * F64(length)).round().to_int_clamped(0, length)
 }
 
-fn press(event: PointerEvent) {
+fn take_hold(event: PointerEvent) {
   on_break = @pressed_grip.take()
   if event.button != 0 or studio.is_dragging { return }
   from = time_under(event)
   grip = on_break else Grip.new(studio.timeline.gap_at(from) else return)
-  @pointer = (event.id, event.x)
+  @held = Press { pointer: event.id, x: event.x, grip }
   studio.begin_drag(Drag { grip, from })
-  selection.pick_part(:talk(grip.index()))
 }
 
+// The break is picked as it's moved or let go. To pick it any sooner would take away a field that's
+// half typed before its entry was made.
 fn follow(event: PointerEvent) {
-  if event.id != @pointer.0 { return }
-  studio.drag_to(time_under(event), is_far: (event.x - @pointer.1).abs() >= drag_pixels)
+  press = @held else return
+  if event.id != press.pointer or not studio.is_dragging { return }
+  studio.drag_to(time_under(event), is_far: (event.x - press.x).abs() >= drag_pixels)
+  selection.pick_part(:talk(press.grip.index()))
+}
+
+fn release(event: PointerEvent) {
+  press = @held else return
+  if event.id != press.pointer { return }
+  if studio.is_dragging or press.grip is not :new(_) {
+    selection.pick_part(:talk(press.grip.index()))
+  }
+
+  studio.finish_drag()
+  @held = none
 }
 
 pub view VoiceLane() {
@@ -42,10 +58,10 @@ pub view VoiceLane() {
     role="group"
     aria-label="Announcer"
     tabindex="-1"
-    on.pointerdown={press(event)}
+    on.pointerdown={take_hold(event)}
     on.pointermove={follow(event)}
-    on.pointerup={if event.id == @pointer.0 { studio.finish_drag() }}
-    on.pointercancel={if event.id == @pointer.0 { studio.cancel_drag() }}
+    on.pointerup={release(event)}
+    on.pointercancel={if event.id == @held?.pointer { studio.cancel_drag() }}
   >
     if studio.timeline.breaks.is_empty() {
       <p class="hint">"Drag here to give the announcer a turn."</p>

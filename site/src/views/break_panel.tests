@@ -1,0 +1,49 @@
+import test_tabs { BrowserTab, css }
+import ../helpers { enter, open_phrase_show, saved_breaks, saved_show }
+
+with test_tabs
+
+fn open_first_break() -> BrowserTab {
+  tab = open_phrase_show(400, [(125, 175), (300, 320)])
+  tab.press_in("Break 1", "enter")
+  tab
+}
+
+test "a break's times can be typed, and stop at its neighbor" {
+  tab = open_first_break()
+  enter(tab, "Starts at", "0:08.5")
+  enter(tab, "Lasts", "3")
+  expect saved_breaks(tab) == [(85, 115), (300, 320)] and tab.value("Lasts") == "0:03.0"
+  enter(tab, "Starts at", "29")
+  expect tab.is_visible("The nearest it can start is 0:27.0.")
+  enter(tab, "Lasts", "9")
+  expect tab.is_visible("The nearest it can last is 3.0 s.") and tab.value("Lasts") == "0:03.0"
+}
+
+test "what isn't a time is refused, and the field goes back" {
+  tab = open_first_break()
+  enter(tab, "Starts at", "soon")
+  expect tab.is_visible("Write a time such as 1:05.5, or 65.5 in seconds.")
+  expect tab.value("Starts at") == "0:12.5" and tab.is_disabled("Undo")
+}
+
+test "a time that's half typed goes to its own break when another is picked" {
+  tab = open_first_break()
+  tab.type("Lasts", "2")
+  tab.click("Break 2")
+  expect saved_breaks(tab) == [(125, 145), (300, 320)] and tab.value("Starts at") == "0:30.0"
+}
+
+test "the script shows on the timeline, and is undone in one step" {
+  tab = open_first_break()
+  tab.type("What the announcer says", "Hello there")
+  expect tab.texts(css(".talk .script"))[0] == "Hello there"
+  tab.click("Undo")
+  expect saved_show(tab).timeline.breaks[0].words == ""
+}
+
+test "deleting a break joins its gaps" {
+  tab = open_first_break()
+  tab.click("Delete break")
+  expect tab.is_visible("30.0 s, from 0:00.0 to 0:30.0")
+}

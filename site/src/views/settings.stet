@@ -1,0 +1,78 @@
+// How long the show is, and how much freedom the band has to fit it.
+import widgets/toasts
+import ../rules/pace { Bpm, Leeway, Silence }
+import ../state/studio
+import ./time_field { TimeField }
+import ./words
+
+pub view Settings() {
+  live pace = studio.show.pace
+
+  <section class="panel" aria-label="Settings">
+    <h2>"The band’s orders"</h2>
+    <div class="fields">
+      <TimeField label="Show length" tenths={studio.timeline.length} on.enter={set_length(value)}/>
+    </div>
+    <Slider
+      label="Tempo"
+      reading="{@pace.bpm} bpm"
+      min={50}
+      max={200}
+      number={@pace.bpm}
+      on.slide={studio.change(it => it.pace.bpm = Bpm(value), control: "tempo")}
+    />
+    <Slider
+      label="Tempo leeway"
+      reading="±{@pace.leeway}%, {words.tempo_range(@pace)}"
+      min={0}
+      max={10}
+      number={@pace.leeway}
+      on.slide={studio.change(it => it.pace.leeway = Leeway(value), control: "leeway")}
+    />
+    <Slider
+      label="Longest silence"
+      reading="{words.seconds(@pace.silence)} before talk"
+      min={3}
+      max={30}
+      number={@pace.silence}
+      on.slide={studio.change(it => it.pace.silence = Silence(value), control: "silence")}
+    />
+    <Slider
+      label="Roughest join"
+      reading="{studio.show.threshold}% smooth"
+      min={0}
+      max={100}
+      number={studio.show.threshold}
+      on.slide={studio.change(it => it.threshold = value, control: "threshold")}
+    />
+  </section>
+}
+
+view Slider(label: Str, reading: Str, min: Int, max: Int, number: Int, on.slide: Int) {
+  <label class="slider">
+    <span>{label}</span>
+    <span class="reading">{reading}</span>
+    <input
+      type="range"
+      aria-label={label}
+      aria-valuetext={reading}
+      min={min}
+      max={max}
+      value={number}
+      on.input={on.slide(value)}
+      on.change={studio.close_step()}
+    />
+  </label>
+}
+
+fn set_length(length: Int) {
+  studio.change(it => it.timeline.set_length(length))
+  actual = studio.timeline.length
+  if actual > length {
+    toasts.show("The show can’t end before {words.clock(actual)}.")
+  }
+
+  if actual < length {
+    toasts.show("A show can last up to {words.minutes(actual)}.")
+  }
+}

@@ -1,0 +1,39 @@
+import widgets/toasts
+import ../rules/timeline { max_length }
+import ./words
+
+// A field for a time in tenths of a second. It goes back to showing `tenths` after each entry.
+pub view TimeField(label: Str, tenths: Int, on.enter: Int) {
+  var typed: Text? = none
+
+  fn enter(text: Str) {
+    @typed = none
+    time =
+      read_time(text) else return toasts.show("Write a time such as 1:05.5, or 65.5 in seconds.")
+    on.enter(time)
+  }
+
+  <label>
+    {label}
+    <input
+      value={@typed else words.clock(tenths)}
+      on.input={@typed = value}
+      on.change={enter(value)}
+    />
+  </label>
+}
+
+// Reads seconds, as in "65.5", or minutes and seconds, as in "1:05.5".
+fn read_time(text: Str) -> Int? {
+  (minutes, seconds) = match text.trim().cut(':') {
+    (before, some(after)) => (try before.parse_digits(10), after)
+    (before, none) => (0, before)
+  }
+
+  total = F64(minutes) * 60.0 + try seconds.to_float()
+  if not (total >= 0.0) { return none }
+  (total * 10.0).round().to_int_clamped(0, max_length + 1)
+}
+
+expect read_time("65.5") == 655 and read_time(" 1:05.54 ") == 655 and read_time("2:00") == 1_200
+expect read_time(each("", "soon", "-3", "1:", ":5", "1:2:3", "NaN")) is none
