@@ -41,6 +41,11 @@ main {
   gap: 0.9rem;
 }
 
+@media (min-width: 1000px) {
+  main { grid-template-columns: minmax(0, 1fr) 24rem; }
+  main > .whole { grid-column: 1 / -1; }
+}
+
 .masthead {
   display: flex;
   flex-wrap: wrap;
@@ -59,7 +64,8 @@ h1 {
 
 h2 {
   color: var(--paper);
-  font-size: 1.25rem;
+  font-family: var(--font-heading);
+  font-size: 1.3rem;
   font-weight: 500;
 }
 

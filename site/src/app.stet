@@ -10,6 +10,7 @@ import ./views/gap_panel { GapPanel }
 import ./views/schedule { Schedule }
 import ./views/settings { Settings }
 import ./views/toolbar { Toolbar }
+import ./views/tune_map { TuneMap }
 import ./views/verdict { Verdict }
 
 type Command = undo | redo | cancel
@@ -42,7 +43,7 @@ view Page() {
       <Toolbar/>
     </header>
     <main>
-      <section class="panel" aria-label="The show">
+      <section class="panel whole" aria-label="The show">
         <Schedule/>
         <footer class="row">
           <button class="small" on.click={breaks.add()}>
@@ -54,6 +55,7 @@ view Page() {
           <div class="end"><Verdict/></div>
         </footer>
       </section>
+      <TuneMap/>
       match selection.part {
         :gap(index) => <GapPanel index={index}/>
         :talk(index) => <BreakPanel key={index} index={index}/>

@@ -3,6 +3,7 @@ import ./fitter { Fitter }
 import ./promises { acceptable_keeps_promises, is_acceptable, keeps_promises }
 import ./show { Show }
 import ./timeline { Span, Time, max_length }
+import ./tune { Join }
 import ./version { Version }
 
 // How much longer a gap is tried, when looking for a length that would fit.
@@ -57,6 +58,17 @@ pub fn Arrangement.flagged(self) -> List<Size> {
   claim every index in 0..@versions.size { result.has(index) == @is_flagged(index) }
 
   List.filled_by(@versions.size, index => Size(index)).filter(index => @is_flagged(index))
+}
+
+// For each join that's used, the gaps that use it.
+pub fn Arrangement.gaps_by_join(self) -> Map<Join, List<Size>> {
+  var gaps = Map<Join, List<Size>>()
+  for index, version in @versions {
+    music = version else continue
+    for join, _ in music.join_counts() { gaps.get_or_insert(join, []).push(index) }
+  }
+
+  gaps
 }
 
 // The nearest lengths, shorter and longer, that would clear a gap's flag. If it's too short for any

@@ -45,6 +45,12 @@ pub fn find(tune: Tune, threshold: Percent) -> List<ScoredJoin> {
   joins
 }
 
+// The joins to show. A forbidden one is kept even if it's too rough, so that it can be allowed
+// again.
+pub fn known(tune: Tune, threshold: Percent) -> List<ScoredJoin> {
+  find(tune, 0).filter(found => found.smoothness >= threshold or tune.forbidden.has(found.join))
+}
+
 spec fn lists(joins: [ScoredJoin], join: Join) -> Bool { joins.any(found => found.join == join) }
 
 pub spec fn is_smooth_jump(tune: Tune, threshold: Percent, join: Join) -> Bool {

@@ -1,14 +1,24 @@
 // What the person has picked. An edit or an undo can take that away, so each is checked as it's
 // read.
+import ../rules/tune { BarIndex, Join }
 import ./studio
 
 pub type Part = gap(Size) | talk(Size)
 
 var picked_part = Part.gap(0)
+var picked_bar: BarIndex = 0
+var picked_join: Join? = none
 
 pub live part: Part = match @picked_part {
   :talk(index) if index < studio.timeline.breaks.size => :talk(index)
   :talk(index) | :gap(index) => :gap(min(index, studio.timeline.breaks.size))
 }
 
+pub live bar: BarIndex = min(@picked_bar, studio.tune.bars.size - 1)
+pub live join = studio.known_joins.first_where(found => found.join == @picked_join)
+
 pub fn pick_part(part: Part) { @picked_part = part }
+
+pub fn pick_bar(bar: BarIndex) { @picked_bar = bar }
+
+pub fn pick_join(join: Join?) { @picked_join = join }

@@ -4,6 +4,7 @@ import extra/undo
 import ../rules/arrangement { Arrangement }
 import ../rules/drag { Drag }
 import ../rules/examples { Example }
+import ../rules/joins
 import ../rules/show { Show }
 import ../rules/timeline { Time }
 
@@ -22,6 +23,9 @@ pub live is_dragging = @drag is not none
 pub live tune = @show.tune
 pub live timeline = @show.timeline
 pub live arranged = Arrangement(@show)
+pub live gaps_by_join = @arranged.gaps_by_join()
+pub live threshold = @show.threshold
+pub live known_joins = joins.known(@tune, @threshold)
 pub live can_undo = @history.can_undo()
 pub live can_redo = @history.can_redo()
 

@@ -2,6 +2,7 @@
   display: grid;
   grid-template-columns: auto 1fr;
   gap: 0.3rem 0.9rem;
+  align-items: baseline;
   margin: 0;
 }
 

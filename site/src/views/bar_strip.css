@@ -1,0 +1,39 @@
+.bar-strip { display: flex; }
+
+.tile {
+  position: relative;
+  display: grid;
+  flex: 1 1 0;
+  grid-template-columns: minmax(0, 1fr);
+  gap: 0;
+  min-width: 0;
+  height: auto;
+  padding: 0.2rem 0;
+  overflow: hidden;
+  border-radius: 5px;
+  background: oklch(0.76 0.115 var(--hue));
+  box-shadow: inset 0 0 0 1px var(--card);
+  color: var(--ink);
+  font-size: 0.7rem;
+  line-height: 1.2;
+  text-align: center;
+  white-space: nowrap;
+}
+
+.tile:hover { filter: brightness(1.1); }
+
+.tile svg {
+  width: 100%;
+  height: 2rem;
+  fill: var(--ink);
+}
+
+.tile.alike { box-shadow: inset 0 0 0 1px var(--card), inset 0 4px 0 #fff; }
+
+.tile[aria-pressed="true"] {
+  z-index: 1;
+  outline: 2px solid #fff;
+  outline-offset: -1px;
+}
+
+.tile.ending span { font-style: italic; }

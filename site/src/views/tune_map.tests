@@ -1,0 +1,58 @@
+import test_tabs { BrowserTab, css }
+import ../helpers { bars_in, open_phrase_show }
+
+with test_tabs
+
+fn arc(join: Str) -> Text { css(".arc[data-join='{join}']") }
+
+fn standings(tab: BrowserTab) -> List<Text> {
+  ["1 → 4", "2 → 1", "3 → 2"].map(join => tab.attribute(arc(join), "class") else "")
+}
+
+test "an arc runs from the end of one bar to the start of another" {
+  // Each of the six bars is 150 wide.
+  tab = open_phrase_show(125, [])
+  expect tab.count(css(".arc")) == 3
+  skip = tab.attribute(css("svg:not(.repeats) [data-join='1 → 4'] .line"), "d") else ""
+  expect skip.starts_with("M 150 120 ") and skip.ends_with(" 450 120")
+  repeat = tab.attribute(css("svg.repeats [data-join='3 → 2'] .line"), "d") else ""
+  expect repeat.starts_with("M 450 0 ") and repeat.ends_with(" 150 0")
+}
+
+test "the arcs show which joins are used, here or elsewhere, and which are forbidden" {
+  tab = open_phrase_show(265, [(85, 100)])
+  expect standings(tab) == ["arc here", "arc spare", "arc elsewhere"]
+  tab.click("Gap 2")
+  expect standings(tab) == ["arc elsewhere", "arc spare", "arc here"]
+  tab.click("Forbid 3 → 2")
+  expect standings(tab) == ["arc elsewhere", "arc here", "arc forbidden"]
+  expect bars_in(tab, 2) == "1 2 1 2 3 4 5 6"
+}
+
+test "an arc is clicked to forbid its join, and to allow it again" {
+  tab = open_phrase_show(125, [])
+  tab.point_at(css("svg[aria-label='Joins that skip bars']"), 300.0, 61.0)
+  tab.pointer_down()
+  tab.pointer_up()
+  expect tab.is_visible("Skips 2 bars, 96% smooth")
+  tab.click("Forbid 1 → 4")
+  expect tab.count(css(".arc.forbidden")) == 1
+  tab.click("Allow 1 → 4")
+  expect tab.count(css(".arc.forbidden")) == 0
+}
+
+test "a forbidden join stays on the map when it's no longer smooth enough" {
+  tab = open_phrase_show(85, [])
+  tab.click("Forbid 1 → 4")
+  tab.type("Roughest join", "70")
+  tab.click("Forbid 2 → 5")
+  tab.type("Roughest join", "90")
+  expect tab.count(css(".arc.forbidden")) == 2
+}
+
+test "picking a bar marks those that are like it" {
+  tab = open_phrase_show(125, [])
+  tab.click("Bar 2")
+  expect tab.texts(css(".tile.alike b")) == ["4"] and tab.texts(css(".tile.ending b")) == ["6"]
+  expect tab.attribute("Bar 1", "data-tip") == "0% like bar 2"
+}
