@@ -1,0 +1,104 @@
+// What the players do in one bar. It depends on that bar alone, so a splice can't upset them.
+import json { Json }
+import ../rules/bar { Bar, Chord, steps_per_bar }
+
+// Six to a beat, so that a beat can be split evenly or with a swing.
+pub const ticks_per_bar = 24
+
+pub table Band | title: Str       | lead: Instrument | offbeat: Int {
+  swing        | "Swing quartet"  | :vibes           | 4
+  music_box    | "Music box"      | :bell            | 3
+  newsroom     | "Newsroom brass" | :horn            | 3
+}
+
+pub Band is Json
+
+pub type Instrument = vibes | bell | horn | piano | strings | bass | kick | snare | cymbal
+
+// A hit may ring on into the next bar. `tick` and `ticks` are when it starts and how long it lasts.
+pub data Hit { instrument: Instrument, pitch: Int = 0, tick: Int, ticks: Int, level: F64 }
+  where 0 <= tick < ticks_per_bar and 0 < ticks <= 2 * ticks_per_bar
+
+// In the tune's last bar, the band stops keeping time and holds the chord.
+pub fn Band.play(self, bar: Bar, is_last: Bool) -> List<Hit> {
+  backing = match self {
+    _ if is_last => @last_chord(bar.chord)
+    :swing => swing_backing(bar.chord)
+    :music_box => music_box_backing(bar.chord)
+    :newsroom => newsroom_backing(bar.chord)
+  }
+
+  @melody(bar) + backing
+}
+
+pub fn Band.melody(self, bar: Bar) -> List<Hit> {
+  ring = if @lead == :horn { 0 } else { 3 }
+  bar.notes.map(note => {
+    tick = @tick_of(note.first)
+    ticks = @tick_of(note.last + 1) - tick + ring
+    Hit { instrument: @lead, pitch: note.pitch, tick, ticks, level: 0.3 }
+  })
+}
+
+fn Band.tick_of(self, step: Int) -> Int { step / 2 * 6 + step % 2 * @offbeat }
+
+fn Band.last_chord(self, chord: Chord) -> List<Hit> {
+  var hits = strum(if self == :swing { :piano } else { :strings }, chord, 0, ticks_per_bar, 0.08)
+  hits.push(bass_note(chord.root, 0, ticks_per_bar))
+  if self != :music_box {
+    hits.push(Hit { instrument: :kick, tick: 0, ticks: 6, level: 0.3 })
+    hits.push(Hit { instrument: :cymbal, tick: 0, ticks: ticks_per_bar, level: 0.1 })
+  }
+
+  hits
+}
+
+// The bass walks, the piano plays a Charleston, and the drummer uses brushes.
+fn swing_backing(chord: Chord) -> List<Hit> {
+  [root, third, fifth, _] = chord.voicing()
+  var hits = strum(:piano, chord, 0, 7, 0.06) + strum(:piano, chord, 10, 5, 0.05)
+  for beat, tone in [root, third, fifth, third] { hits.push(bass_note(tone, beat * 6, 6)) }
+  hits + drum(:cymbal, [0, 6, 10, 12, 18, 22], 0.045) + drum(:snare, [6, 18], 0.05)
+}
+
+fn music_box_backing(chord: Chord) -> List<Hit> {
+  voices = close_voicing(chord)
+  var hits = strum(:strings, chord, 0, ticks_per_bar + 2, 0.03)
+  for step in 0..steps_per_bar {
+    pitch = voices[[0, 1, 2, 3, 2, 3, 2, 1][step]]
+    hits.push(Hit { instrument: :bell, pitch, tick: step * 3, ticks: 8, level: 0.09 })
+  }
+
+  hits + [bass_note(chord.root, 0, ticks_per_bar)]
+}
+
+fn newsroom_backing(chord: Chord) -> List<Hit> {
+  var hits = strum(:strings, chord, 0, ticks_per_bar + 1, 0.045)
+  for step in 0..steps_per_bar { hits.push(bass_note(chord.root, step * 3, 3)) }
+  hits
+    + drum(:kick, [0, 9, 12], 0.3)
+    + drum(:snare, [6, 18], 0.13)
+    + drum(:cymbal, [3, 9, 15, 21], 0.05)
+}
+
+fn strum(instrument: Instrument, chord: Chord, tick: Int, ticks: Int, level: F64) -> List<Hit> {
+  close_voicing(chord).map(pitch => Hit { instrument, pitch, tick, ticks, level })
+}
+
+// The chord's notes in the octave above G3, lowest first, so that one chord lies near the next.
+fn close_voicing(chord: Chord) -> List<Int> {
+  var pitches = chord.voicing().map(tone => 55 + (tone + 5) % 12)
+  if pitches[3] == pitches[0] {
+    pitches[3] = min(pitches[0], min(pitches[1], pitches[2])) + 12
+  }
+
+  pitches.sorted()
+}
+
+fn bass_note(tone: Int, tick: Int, ticks: Int) -> Hit {
+  Hit { instrument: :bass, pitch: 40 + (tone + 8) % 12, tick, ticks, level: 0.24 }
+}
+
+fn drum(instrument: Instrument, ticks: [Int], level: F64) -> List<Hit> {
+  ticks.map(tick => Hit { instrument, tick, ticks: 4, level })
+}
