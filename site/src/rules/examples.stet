@@ -78,7 +78,7 @@ fn shipping() -> Show {
     (280, 370, "And now the forecast for the paddling pool. Calm, becoming choppy after lunch."),
     (840, 920, "Bird bath: moderate, occasionally pigeons. Water butt: rising slowly. Good night."),
   ])
-  Show { tune: sketch.tune(bars, 13), pace: Pace { bpm: 92, leeway: 5 }, timeline }
+  Show { tune: sketch.tune(bars, 13), pace: Pace { bpm: 92, leeway: 5 }, timeline, band: :music_box }
 }
 
 fn news() -> Show {
@@ -104,7 +104,7 @@ fn news() -> Show {
     (226, 276, "The last biscuit is missing. Dad denies everything!"),
     (455, 515, "In sport, the ball has gone over the fence again. Will we ever get it back?"),
   ])
-  Show { tune: sketch.tune(bars, 12), pace: Pace { bpm: 138 }, timeline }
+  Show { tune: sketch.tune(bars, 12), pace: Pace { bpm: 138 }, timeline, band: :newsroom }
 }
 
 fn blank() -> Show {

@@ -1,0 +1,95 @@
+// Puts every note and syllable at its time. Times here are in milliseconds.
+import ../rules/arrangement { Arrangement }
+import ../rules/pace { Tempo }
+import ../rules/show { Show }
+import ../rules/timeline { Break, Time, Timeline }
+import ../rules/version { Version }
+import ./band { Hit, Instrument, ticks_per_bar }
+import ./mumble { Syllable }
+
+pub const ms_per_tenth = 100
+
+pub type Source = note(instrument: Instrument, pitch: Int, level: F64) | speech(Syllable)
+
+// It's silent before `start` and from `end` on, however long its instrument would ring.
+pub data Sound { start: Int, end: Int, source: Source } where 0 <= start <= end
+
+// How long after its start a version reaches a tick.
+pub fn tick_time(tempo: Tempo, tick: Int) -> Int { tick * 1_000_000 / tempo }
+
+pub fn duration(version: Version) -> Int {
+  tick_time(version.tempo, version.bars.size * ticks_per_bar)
+}
+
+pub fn whole_show(arranged: Arrangement) -> List<Sound> {
+  claim every sound in result { is_in_turn(arranged.show.timeline, sound) }
+
+  var sounds = List<Sound>()
+  for index in 0..arranged.versions.size { sounds.append(gap_music(arranged, index)) }
+  for talk in arranged.show.timeline.breaks { sounds.append(speech(talk)) }
+  sounds
+}
+
+// The announcer speaks only in a break. The band is silent in all of them, and for 200 ms before.
+pub spec fn is_in_turn(timeline: Timeline, sound: Sound) -> Bool {
+  match sound.source {
+    :speech(_) => timeline.breaks.any(talk => is_within(sound, talk.start * 100, talk.end * 100))
+    :note(_, _, _) => every talk in timeline.breaks {
+      sound.end <= talk.start * 100 - 200 or talk.end * 100 <= sound.start
+    }
+  }
+}
+
+spec fn is_within(sound: Sound, start: Int, end: Int) -> Bool {
+  start <= sound.start and sound.end <= end
+}
+
+fn gap_music(arranged: Arrangement, index: Size) -> List<Sound> {
+  require index < arranged.versions.size
+  claim every sound in result { is_in_turn(arranged.show.timeline, sound) }
+
+  version = arranged.versions[index] else return []
+  music(arranged.show, version, arranged.gap(index).start)
+}
+
+pub fn music(show: Show, version: Version, start: Time) -> List<Sound> {
+  claim every sound in result {
+    sound.source is :note(_, _, _)
+      and start * 100 <= sound.start
+      and (sound.end - start * 100) * version.tempo <= version.bars.size * 24_000_000
+  }
+
+  var sounds = List<Sound>()
+  last_tick = version.bars.size * ticks_per_bar
+  for position, bar in version.bars {
+    for hit in show.band.play(show.tune.bars[bar], bar == show.tune.bars.size - 1) {
+      tick = position * ticks_per_bar + hit.tick
+      sounds.push(Sound {
+        start: start * ms_per_tenth + tick_time(version.tempo, tick),
+        end: start * ms_per_tenth + tick_time(version.tempo, min(tick + hit.ticks, last_tick)),
+        source: :note(hit.instrument, hit.pitch, hit.level),
+      })
+    }
+  }
+
+  sounds
+}
+
+fn speech(talk: Break) -> List<Sound> {
+  claim every sound in result {
+    sound.source is :speech(_) and is_within(sound, talk.start * 100, talk.end * 100)
+  }
+
+  // The announcer finishes a little early, so as not to tread on the first note.
+  length = talk.length() * ms_per_tenth - 150
+  slices = mumble.speak(talk.words, length)
+  var sounds = List<Sound>()
+  for index, slice in slices {
+    syllable = slice else continue
+    start = talk.start * ms_per_tenth + length * index / slices.size
+    end = talk.start * ms_per_tenth + length * (index + 1) / slices.size
+    sounds.push(Sound { start, end, source: :speech(syllable) })
+  }
+
+  sounds
+}
