@@ -1,0 +1,54 @@
+import ../helpers { phrase_show }
+import ../rules/arrangement { Arrangement }
+import ./band { Band, Instrument }
+import ./score
+
+fn peak(samples: [F32], from_ms: Int, to_ms: Int) -> F32 {
+  samples[from_ms * 32..to_ms * 32].map(sample => sample.abs()).max() else panic("no samples")
+}
+
+// The ending alone, and then a break from 2.5 to 4 seconds.
+fn short_show(band: Band) -> List<Sound> {
+  var show = phrase_show(40, [(25, 40)])
+  show.band = band
+  score.whole_show(Arrangement(show))
+}
+
+test "the band is heard, then there's dead silence, and then the announcer" {
+  samples = Mixer(short_show(each(Band.all))).next_block(4_000)
+  expect 0.2 < peak(samples, 0, 2_000) < 0.9
+  expect peak(samples, 2_000, 2_500) == 0.0
+  expect 0.2 < peak(samples, 2_500, 4_000) < 0.9
+}
+
+test "it sounds the same in blocks, or from partway through a note" {
+  sounds = short_show(:swing)
+  whole = Mixer(sounds).next_block(1_000)
+  var mixer = Mixer(sounds, from: 130)
+  pieces = mixer.next_block(370) + mixer.next_block(500)
+  expect pieces == whole[130 * 32..]
+}
+
+test "A4 has 440 cycles in a second" {
+  sound = Sound {
+    start: 0,
+    end: 1_000,
+    source: :note(each(Instrument.vibes, Instrument.bell), 69, 0.3),
+  }
+
+  samples = Mixer([sound]).next_block(1_000)
+
+  // By the second half, the overtones have died away.
+  var rises = 0
+  for i in 16_000..samples.size {
+    if samples[i - 1] < 0.0 and samples[i] >= 0.0 { rises += 1 }
+  }
+
+  expect 219 <= rises <= 221
+}
+
+test "no instrument starts or stops with a click" {
+  samples = synth.render(Sound { start: 0, end: 200, source: :note(each(Instrument.all), 60, 0.3) })
+  expect samples[0] == 0.0 and samples[samples.size - 1] == 0.0
+  expect samples.any(sample => sample.abs() > 0.1)
+}
