@@ -3,19 +3,24 @@ import widgets/shortcuts
 import widgets/toasts
 import widgets/tooltips
 import ./state/breaks
+import ./state/player
 import ./state/selection
+import ./state/speaker { Speaker, WebAudio }
 import ./state/studio
 import ./views/break_panel { BreakPanel }
 import ./views/gap_panel { GapPanel }
 import ./views/schedule { Schedule }
 import ./views/settings { Settings }
 import ./views/toolbar { Toolbar }
+import ./views/transport { Transport }
 import ./views/tune_map { TuneMap }
-import ./views/verdict { Verdict }
 
-type Command = undo | redo | cancel
+with Speaker = WebAudio {}
+
+type Command = play | undo | redo | cancel
 
 const commands: List<shortcuts.Command<Command>> = [
+  shortcuts.Command { id: :play, label: "Play or pause", keys: "p" },
   shortcuts.Command { id: :undo, label: "Undo", keys: "mod+z" },
   shortcuts.Command { id: :redo, label: "Redo", keys: "mod+shift+z" },
   shortcuts.Command { id: :cancel, label: "Give up a drag", keys: "escape" },
@@ -23,6 +28,7 @@ const commands: List<shortcuts.Command<Command>> = [
 
 fn run(command: Command) {
   match command {
+    :play => player.toggle_show()
     :undo => studio.undo_step()
     :redo => studio.redo_step()
     :cancel => studio.cancel_drag()
@@ -44,6 +50,7 @@ view Page() {
     </header>
     <main>
       <section class="panel whole" aria-label="The show">
+        <Transport/>
         <Schedule/>
         <footer class="row">
           <button class="small" on.click={breaks.add()}>
@@ -52,7 +59,6 @@ view Page() {
           <p class="hint">
             "Drag along the announcer’s lane to lay a break. Drag a break, or its edges, and the music refits."
           </p>
-          <div class="end"><Verdict/></div>
         </footer>
       </section>
       <TuneMap/>

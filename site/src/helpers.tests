@@ -1,9 +1,26 @@
 import json
-import test_tabs { BrowserTab, css, open_tab }
+import test_tabs { BrowserTab, css, open_tab, wait }
 import ./rules/pace { Pace }
 import ./rules/show { Show }
 import ./rules/sketch
 import ./rules/timeline { Span, Time, Timeline }
+import ./state/speaker { Speaker }
+
+// It plays in step with the test's clock.
+pub data FakeSpeaker { started_ms: Int = 0 }
+
+pub FakeSpeaker is Speaker {
+  fn start(edit self) -> Bool {
+    @started_ms = Clock.now().ms()
+    true
+  }
+
+  fn queue(self, _samples: [F32]) {}
+
+  fn heard(self) -> Int { Clock.now().ms() - @started_ms }
+
+  fn stop(self) {}
+}
 
 // A show that's easy to work out by hand. Its bars take two seconds each, bars 3 and 4 are copies
 // of bars 1 and 2, and bar 6 is the ending. Its only joins are 1 → 4, 2 → 1 and 3 → 2.
@@ -47,4 +64,11 @@ pub fn saved_breaks(tab: BrowserTab) -> List<(Int, Int)> {
 pub fn enter(tab: BrowserTab, field: Str, text: Str) {
   tab.type(field, text)
   tab.press("enter")
+}
+
+// The fake speaker's clock moves only at the end of a wait. So this waits in steps that are shorter
+// than what's queued, and then gives the page a moment more to notice.
+pub fn listen(time: Duration) {
+  for _ in 0..time.ms() / 500 { wait(500ms) }
+  wait(25ms)
 }

@@ -78,7 +78,12 @@ fn shipping() -> Show {
     (280, 370, "And now the forecast for the paddling pool. Calm, becoming choppy after lunch."),
     (840, 920, "Bird bath: moderate, occasionally pigeons. Water butt: rising slowly. Good night."),
   ])
-  Show { tune: sketch.tune(bars, 13), pace: Pace { bpm: 92, leeway: 5 }, timeline, band: :music_box }
+  Show {
+    tune: sketch.tune(bars, 13),
+    pace: Pace { bpm: 92, leeway: 5 },
+    timeline,
+    band: :music_box,
+  }
 }
 
 fn news() -> Show {

@@ -7,6 +7,12 @@ import ./timeline { Timeline }
 import ./tune { Tune }
 
 // `threshold` is the least smoothness that a jump needs to count as a join.
-pub data Show { tune: Tune, pace: Pace, timeline: Timeline, threshold: Percent = 65, band: Band = :swing }
+pub data Show {
+  tune: Tune,
+  pace: Pace,
+  timeline: Timeline,
+  threshold: Percent = 65,
+  band: Band = :swing,
+}
 
 pub Show is Json

@@ -1,6 +1,6 @@
 // The music for one gap.
 import ./pace { Tempo, bar_time }
-import ./tune { BarIndex, Join }
+import ./tune { BarIndex, Join, Tune }
 
 // The bars to play, in order, and all at one tempo.
 pub data Version { bars: List<BarIndex>, tempo: Tempo }
@@ -37,3 +37,16 @@ pub fn Version.join_counts(self) -> Map<Join, Int> {
 
 // To the nearest tenth of a second.
 pub fn Version.length(self) -> Int { (@bars.size * bar_time + @tempo / 2) / @tempo }
+
+// A join with a bar more on each side of it, where the tune has them, so that it's heard in
+// context.
+pub fn around(tune: Tune, join: Join, tempo: Tempo) -> Version {
+  before = run(max(join.from - 1, 0), join.from)
+  after = run(join.to, min(join.to + 1, tune.bars.size - 1))
+  Version { bars: before + after, tempo }
+}
+
+// The bars from `first` to `last`, as they're written.
+pub fn run(first: BarIndex, last: BarIndex) -> List<BarIndex> {
+  List.filled_by(last - first + 1, i => BarIndex(first + i))
+}

@@ -3,6 +3,7 @@ import ../rules/arrangement { Arrangement }
 import ../rules/pace { Tempo }
 import ../rules/show { Show }
 import ../rules/timeline { Break, Time, Timeline }
+import ../rules/tune { BarIndex, Join }
 import ../rules/version { Version }
 import ./band { Hit, Instrument, ticks_per_bar }
 import ./mumble { Syllable }
@@ -19,6 +20,20 @@ pub fn tick_time(tempo: Tempo, tick: Int) -> Int { tick * 1_000_000 / tempo }
 
 pub fn duration(version: Version) -> Int {
   tick_time(version.tempo, version.bars.size * ticks_per_bar)
+}
+
+// A bar as it's played, with the join that led to it if there was one.
+pub data Place { bar: BarIndex, join: Join? }
+
+pub fn place_in(version: Version, ms: Int) -> Place? {
+  position = ms * version.tempo / (ticks_per_bar * 1_000_000)
+  bar = try version.bars.get(position)
+  Place { bar, join: version.splices().first_where(splice => splice.position == position)?.join }
+}
+
+pub fn place_in_show(arranged: Arrangement, ms: Int) -> Place? {
+  index = try arranged.show.timeline.gap_at(ms / ms_per_tenth)
+  place_in(try arranged.versions[index], ms - arranged.gap(index).start * ms_per_tenth)
 }
 
 pub fn whole_show(arranged: Arrangement) -> List<Sound> {

@@ -12,7 +12,14 @@ const rate = F64(sample_rate)
 
 // A sine wave whose phase is bent by another at `ratio` times its pitch. The bend starts at `depth`
 // and dies away at `mellowing` a second, while the loudness dies away at `fading`.
-data Timbre { ratio: F64, depth: F64, mellowing: F64, fading: F64, attack_ms: Int, vibrato: F64 = 0.0 }
+data Timbre {
+  ratio: F64,
+  depth: F64,
+  mellowing: F64,
+  fading: F64,
+  attack_ms: Int,
+  vibrato: F64 = 0.0,
+}
 
 pub fn render(sound: Sound) -> List<F64> {
   claim result.size == (sound.end - sound.start) * samples_per_ms
@@ -120,7 +127,11 @@ type Resonator { gain: F64, pull: F64, damping: F64, last: F64 = 0.0, before: F6
 fn Resonator.new(center: F64, width: F64) -> Resonator {
   radius = decay(pi * width)
   damping = radius * radius
-  Resonator { gain: (1.0 - damping) / 2.0, pull: 2.0 * radius * (tau * center / rate).cos(), damping }
+  Resonator {
+    gain: (1.0 - damping) / 2.0,
+    pull: 2.0 * radius * (tau * center / rate).cos(),
+    damping,
+  }
 }
 
 fn Resonator.pass(edit self, input: F64) -> F64 {

@@ -37,3 +37,9 @@
 }
 
 .tile.ending span { font-style: italic; }
+
+.tile.sounding {
+  z-index: 2;
+  background: #fff;
+  box-shadow: 0 0 16px 2px oklch(0.8 0.15 var(--hue));
+}

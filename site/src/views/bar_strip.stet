@@ -3,6 +3,7 @@ import ../rules/bar { Bar, highest_pitch }
 import ../rules/likeness { likeness }
 import ../rules/notation
 import ../rules/tune { BarIndex }
+import ../state/player
 import ../state/selection
 import ../state/studio
 import ./colors { bar_hue }
@@ -23,6 +24,7 @@ view Tile(index: BarIndex, bar: Bar) {
   <button
     class="plain tile"
     class.alike={not @is_chosen and @alike >= least_alike}
+    class.sounding={player.place?.bar == index}
     class.ending={index >= studio.tune.ending}
     style.--hue={bar_hue(studio.tune, index)}
     aria-label="Bar {index + 1}"

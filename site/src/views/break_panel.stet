@@ -2,6 +2,7 @@
 import icons { Icon }
 import widgets/toasts
 import ../state/breaks
+import ../state/player
 import ../state/studio
 import ./time_field { TimeField }
 import ./words
@@ -29,6 +30,14 @@ pub view BreakPanel(index: Size) {
       <h2>"Break {index + 1}"</h2>
       <button class="small ghost end" on.click={breaks.remove(index)}>
         <Icon name={icons.trash_2}/>"Delete break"
+      </button>
+      <button
+        class="small ghost icon"
+        aria-label="Play from here"
+        data-tip="Play from here"
+        on.click={player.play_show_from(@talk.start)}
+      >
+        <Icon name={icons.play}/>
       </button>
     </header>
     <div class="fields">

@@ -2,6 +2,7 @@
 import icons { Icon }
 import ../rules/timeline { Span }
 import ../rules/version { Version }
+import ../state/player
 import ../state/studio
 import ./join_buttons { JoinButtons }
 import ./words
@@ -15,6 +16,14 @@ pub view GapPanel(index: Size) {
       <p class="hint">
         "{words.seconds(@gap.length())}, from {words.clock(@gap.start)} to {words.clock(@gap.end)}"
       </p>
+      <button
+        class="small ghost icon end"
+        aria-label="Play from here"
+        data-tip="Play from here"
+        on.click={player.play_show_from(@gap.start)}
+      >
+        <Icon name={icons.play}/>
+      </button>
     </header>
     if studio.arranged.versions[index] is some(version) {
       <Facts gap={@gap} version={version}/>

@@ -48,6 +48,30 @@
   font-variant-numeric: tabular-nums;
 }
 
+/* The ruler is a slider that can't be seen, and the playhead is drawn as its thumb. */
+.ruler input {
+  position: absolute;
+  inset: 0 -8px;
+  width: calc(100% + 16px);
+  max-width: none;
+  height: 100%;
+  margin: 0;
+  opacity: 0;
+  cursor: col-resize;
+}
+
+.ruler:has(:focus-visible) { background: #f0b44c22; }
+
+.playhead {
+  position: absolute;
+  inset-block: 0;
+  width: 2px;
+  margin-left: -1px;
+  background: #fff;
+  box-shadow: 0 0 8px 1px var(--gold);
+  pointer-events: none;
+}
+
 @media (max-width: 700px) {
   .lane-names { display: none; }
 }

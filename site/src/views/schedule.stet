@@ -1,4 +1,5 @@
 // The show laid out in time, with a lane for the music and a lane for the announcer.
+import ../state/player
 import ../state/studio
 import ./music_lane { MusicLane }
 import ./voice_lane { VoiceLane }
@@ -18,6 +19,7 @@ pub view Schedule() {
         <Ruler/>
         <MusicLane/>
         <VoiceLane/>
+        <Playhead/>
       </div>
     </div>
   </div>
@@ -33,5 +35,21 @@ view Ruler() {
         {words.minutes(tick * @step)}
       </span>
     }
+    <input
+      type="range"
+      aria-label="Playhead"
+      aria-valuetext={words.clock(player.time)}
+      min="0"
+      max={@length}
+      value={player.time}
+      on.input={player.seek(value)}
+    />
   </div>
+}
+
+view Playhead() {
+  <div
+    class="playhead"
+    style.left="{F64(player.time) * 100.0 / F64(studio.timeline.length)}%"
+  ></div>
 }

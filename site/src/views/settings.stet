@@ -1,6 +1,7 @@
 // How long the show is, and how much freedom the band has to fit it.
 import widgets/toasts
 import ../rules/pace { Bpm, Leeway, Silence }
+import ../sound/band { Band }
 import ../state/studio
 import ./time_field { TimeField }
 import ./words
@@ -12,6 +13,12 @@ pub view Settings() {
     <h2>"The band’s orders"</h2>
     <div class="fields">
       <TimeField label="Show length" tenths={studio.timeline.length} on.enter={set_length(value)}/>
+      <label>
+        "Band"
+        <select value={studio.show.band} on.change={studio.change(it => it.band = value)}>
+          for band in Band.all { <option value={band.name}>{band.title}</option> }
+        </select>
+      </label>
     </div>
     <Slider
       label="Tempo"

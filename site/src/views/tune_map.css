@@ -36,12 +36,12 @@ text {
 .tip { fill: currentColor; }
 
 .arc.spare .line { opacity: 0.28; }
-.arc:is(.spare, .forbidden):not(:hover, .chosen) .tip { display: none; }
+.arc:is(.spare, .forbidden):not(:hover, .chosen, .sounding) .tip { display: none; }
 .arc.elsewhere .line { opacity: 0.8; stroke-width: 1.8; }
 .arc.here .line { filter: drop-shadow(0 0 4px currentColor); stroke-width: 4; }
 .arc.forbidden .line { stroke: var(--alarm); stroke-dasharray: 3 5; stroke-width: 1.8; }
-.arc:is(:hover, .chosen) { color: #fff; }
-.arc:is(:hover, .chosen) .line { opacity: 1; stroke-width: 3.5; }
+.arc:is(:hover, .chosen, .sounding) { color: #fff; }
+.arc:is(:hover, .chosen, .sounding) .line { opacity: 1; stroke-width: 3.5; }
 
 .legend {
   display: flex;

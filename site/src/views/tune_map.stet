@@ -1,6 +1,7 @@
 // The tune's bars in a row, with an arc for each join. Skips go over the bars, and repeats under.
 import ../rules/joins { ScoredJoin }
 import ../rules/tune { Join }
+import ../state/player
 import ../state/selection
 import ../state/studio
 import ./bar_strip { BarStrip }
@@ -65,6 +66,7 @@ view Arc(join: Join) {
 
   <g
     class="arc {standing(join).name}"
+    class.sounding={player.place?.join == join}
     class.chosen={selection.join?.join == join}
     role="presentation"
     data-join={words.join_name(join)}

@@ -1,0 +1,113 @@
+import test_tabs { BrowserTab, css }
+import ../helpers { FakeSpeaker, listen, open_phrase_show, phrase_show }
+import ../rules/arrangement { Arrangement }
+import ../rules/show { Show }
+
+with test_tabs, Speaker = FakeSpeaker {}
+
+// Bars 1, 4, 5 and 6, then a break from 8.5 to 10 seconds, and then the ending alone.
+fn open() -> BrowserTab { open_phrase_show(125, [(85, 100)]) }
+
+fn queued() -> List<F32> { Speaker.queue.calls.flat_map(call => call.args.samples) }
+
+fn caption(tab: BrowserTab) -> Text { tab.texts(css(".caption"))[0] }
+
+test "the page follows the show as it plays, and stops at its end" {
+  set_time_limit(120s)
+  tab = open()
+  tab.click("Play the show")
+  listen(1s)
+  expect caption(tab) == "Bar 1" and tab.texts(css(".tile.sounding b")) == ["1"]
+  listen(1_500ms)
+  expect caption(tab) == "Bar 4, spliced on from bar 1" and tab.texts(css(".clock b")) == ["0:02.5"]
+  expect tab.attribute(css(".arc.sounding"), "data-join") == "1 → 4"
+  expect tab.attribute(css(".playhead"), "style") == "left: 20%;"
+  listen(6_500ms)
+  expect caption(tab) == "Mumble, mumble…" and tab.count(css(".lamp.lit")) == 1
+  listen(4s)
+  expect tab.is_visible("Play the show") and tab.texts(css(".clock b")) == ["0:12.5"]
+  tab.press("p")
+  listen(1s)
+  expect caption(tab) == "Bar 1"
+}
+
+test "the speaker gets the show from where the playhead is" {
+  tab = open()
+  tab.type("Playhead", "95")
+  tab.click("Play the show")
+  listen(4s)
+  sounds = score.whole_show(Arrangement(phrase_show(125, [(85, 100)])))
+  expect queued() == Mixer(sounds, from: 9_500).next_block(3_000)
+}
+
+test "a pause keeps the place" {
+  tab = open()
+  tab.click("Play the show")
+  listen(1s)
+  tab.click("Pause the show")
+  listen(3s)
+  expect tab.texts(css(".clock b")) == ["0:01.0"] and Speaker.stop.calls.size == 1
+}
+
+test "forbidding a join stops the show before it's reached" {
+  tab = open()
+  tab.click("Play the show")
+  listen(1s)
+  tab.click("Forbid 1 → 4")
+  listen(50ms)
+  expect tab.is_visible("Play the show") and Speaker.stop.calls.size == 1
+}
+
+test "a browser that has no sound says so" {
+  tab = open()
+  Speaker.start.answer_next(false)
+  tab.click("Play the show")
+  expect tab.is_visible("This browser can’t make sound.") and tab.is_visible("Play the show")
+}
+
+// The bar that's lit, every two seconds from the middle of the first.
+fn bars_heard(tab: BrowserTab, count: Int) -> List<Text> {
+  listen(1s)
+  List.filled_by(count, _ => {
+    lit = tab.texts(css(".tile.sounding b")).join(" ")
+    listen(2s)
+    lit
+  })
+}
+
+test "a join is auditioned with a bar more on each side, and the show keeps its place" {
+  tab = open_phrase_show(165, [])
+  tab.type("Playhead", "30")
+  tab.click("Hear 3 → 2")
+  expect bars_heard(tab, 5) == ["2", "3", "2", "3", ""]
+  expect queued().size == 8 * 32_000 and tab.texts(css(".clock b")) == ["0:03.0"]
+}
+
+test "an audition takes over from the show, and a second press stops it" {
+  tab = open()
+  tab.click("Play the show")
+  listen(3s)
+  tab.click("Hear 1 → 4")
+  expect tab.is_visible("Play the show") and bars_heard(tab, 1) == ["1"]
+  tab.click("Hear 1 → 4")
+  expect tab.count(css(".sounding")) == 0 and tab.attribute("Hear 1 → 4", "aria-pressed") == "false"
+}
+
+test "a gap or a break is played from its start" {
+  tab = open()
+  tab.click("Gap 2")
+  tab.click("Play from here")
+  expect caption(tab) == "Bar 6"
+  tab.press_in("Break 1", "enter")
+  tab.click("Play from here")
+  expect tab.texts(css(".clock b")) == ["0:08.5"]
+}
+
+test "the band that's chosen is the one that plays" {
+  tab = open_phrase_show(25, [])
+  tab.type("Band", "Music box")
+  tab.click("Play the show")
+  listen(3s)
+  show = Show { ..phrase_show(25, []), band: :music_box }
+  expect queued() == Mixer(score.whole_show(Arrangement(show))).next_block(2_500)
+}
