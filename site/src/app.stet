@@ -8,6 +8,7 @@ import ./state/selection
 import ./state/speaker { Speaker, WebAudio }
 import ./state/studio
 import ./views/break_panel { BreakPanel }
+import ./views/editor { Editor }
 import ./views/gap_panel { GapPanel }
 import ./views/schedule { Schedule }
 import ./views/settings { Settings }
@@ -31,7 +32,7 @@ fn run(command: Command) {
     :play => player.toggle_show()
     :undo => studio.undo_step()
     :redo => studio.redo_step()
-    :cancel => studio.cancel_drag()
+    :cancel => studio.cancel_gesture()
   }
 }
 
@@ -66,6 +67,7 @@ view Page() {
         :gap(index) => <GapPanel index={index}/>
         :talk(index) => <BreakPanel key={index} index={index}/>
       }
+      <Editor/>
       <Settings/>
     </main>
     <toasts.ToastList/>

@@ -1,5 +1,6 @@
 import json
 import test_tabs { BrowserTab, css, open_tab, wait }
+import ./rules/notation
 import ./rules/pace { Pace }
 import ./rules/show { Show }
 import ./rules/sketch
@@ -71,4 +72,9 @@ pub fn enter(tab: BrowserTab, field: Str, text: Str) {
 pub fn listen(time: Duration) {
   for _ in 0..time.ms() / 500 { wait(500ms) }
   wait(25ms)
+}
+
+// Bars are counted from 1 here, as on the page.
+pub fn saved_melody(tab: BrowserTab, bar: Int) -> Text {
+  notation.write_melody(saved_show(tab).tune.bars[bar - 1])
 }

@@ -14,11 +14,12 @@ pub type Step = Int where 0 <= it < steps_per_bar
 // A note's place in the octave, in semitones above C.
 pub type Tone = Int where 0 <= it < 12
 
-pub table Quality | suffix: Str | third: Int | top: Int {
-  major           | ""          | 4          | 12
-  minor           | "m"         | 3          | 12
-  seventh         | "7"         | 4          | 10
-  minor_seventh   | "m7"        | 3          | 10
+// `third` and `top` are two of the chord's notes, in semitones above its root.
+pub table Quality | title: Str  | suffix: Str | third: Int | top: Int {
+  major           | "major"     | ""          | 4          | 12
+  minor           | "minor"     | "m"         | 3          | 12
+  seventh         | "7th"       | "7"         | 4          | 10
+  minor_seventh   | "minor 7th" | "m7"        | 3          | 10
 }
 
 pub data Chord { root: Tone = 0, quality: Quality = :major }

@@ -1,13 +1,13 @@
 // Changes to the breaks that are made by a button or a key.
 import widgets/toasts
-import ../rules/drag { usual_break }
+import ../rules/gesture { usual_break }
 import ../rules/timeline { Span, shortest_break }
 import ./selection
 import ./studio
 
 // Lays a break in the middle of the chosen gap, or else of the longest one.
 pub fn add() {
-  studio.cancel_drag()
+  studio.cancel_gesture()
   index = gap_to_split()
   gap = studio.timeline.gap(index)
   if gap.length() < shortest_break {
@@ -27,14 +27,14 @@ fn gap_to_split() -> Size {
 }
 
 pub fn nudge(index: Size, tenths: Int) {
-  if studio.is_dragging { return }
+  if studio.gesture is not none { return }
   start = studio.timeline.breaks[index].start + tenths
   studio.change(it => it.timeline.slide(index, start), control: "nudge")
   selection.pick_part(:talk(index))
 }
 
 pub fn remove(index: Size) {
-  if studio.is_dragging { return }
+  if studio.gesture is not none { return }
   studio.change(it => it.timeline.remove(index))
   selection.pick_part(:gap(index))
   Window.focus("voice-lane")

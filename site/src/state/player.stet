@@ -1,5 +1,6 @@
 // Plays the show, or a few bars of the tune, and keeps track of what's being heard.
 import widgets/toasts
+import ../rules/bar { Pitch }
 import ../rules/version { Version }
 import ../sound/mixer { Mixer }
 import ../sound/score { Place, Sound, ms_per_tenth }
@@ -7,6 +8,7 @@ import ./speaker { Speaker }
 import ./studio
 
 const block_ms = 200
+const note_ms = 350
 
 // Enough is queued to outlast a hidden tab's timers, which may fire only once a second.
 const lead_ms = 1_600
@@ -47,6 +49,13 @@ pub fn toggle_excerpt(version: Version) {
   if @playing == :excerpt(version) { return stop() }
   @excerpt_time = 0
   play(:excerpt(version), score.music(studio.show, version, 0), 0, score.duration(version))
+}
+
+pub fn sound_note(pitch: Pitch) {
+  stop()
+  var mixer =
+    Mixer([Sound { start: 0, end: note_ms, source: :note(studio.show.band.lead, pitch, 0.3) }])
+  if Speaker.start() { Speaker.queue(mixer.next_block(note_ms)) }
 }
 
 pub fn stop() {

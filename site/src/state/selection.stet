@@ -3,6 +3,8 @@
 import ../rules/tune { BarIndex, Join }
 import ./studio
 
+const phrase_bars = 4
+
 pub type Part = gap(Size) | talk(Size)
 
 var picked_part = Part.gap(0)
@@ -16,6 +18,12 @@ pub live part: Part = match @picked_part {
 
 pub live bar: BarIndex = min(@picked_bar, studio.tune.bars.size - 1)
 pub live join = studio.known_joins.first_where(found => found.join == @picked_join)
+
+// The first and last bars of the phrase that has the chosen bar in it.
+pub live phrase: (BarIndex, BarIndex) = (
+  @bar - @bar % phrase_bars,
+  min(@bar - @bar % phrase_bars + phrase_bars, studio.tune.bars.size) - 1,
+)
 
 pub fn pick_part(part: Part) { @picked_part = part }
 

@@ -2,11 +2,10 @@
 import storage
 import extra/undo
 import ../rules/arrangement { Arrangement }
-import ../rules/drag { Drag }
+import ../rules/gesture { Gesture }
 import ../rules/examples { Example }
 import ../rules/joins
 import ../rules/show { Show }
-import ../rules/timeline { Time }
 
 live saved = storage.slot("show", Example.breakfast.show(), on.outside_change: forget_history())
 
@@ -15,11 +14,10 @@ var history = undo.History<Show>.new(max_steps: 200)
 // The control that made the latest step, for as long as its changes go on adding to that step.
 var open_step: Text? = none
 
-// A drag shows at once, and is saved when it's let go. Any other change gives it up.
-var drag: Drag? = none
+// A gesture shows at once, and is saved when it's let go. Any other change gives it up.
+pub var gesture: Gesture? = none
 
-pub live show = dragged(@saved.value, @drag)
-pub live is_dragging = @drag is not none
+pub live show = with_gesture(@saved.value, @gesture)
 pub live tune = @show.tune
 pub live timeline = @show.timeline
 pub live arranged = Arrangement(@show)
@@ -31,7 +29,7 @@ pub live can_redo = @history.can_redo()
 
 // A slider or a text field gives its name as `control`, so that all its changes are undone at once.
 pub fn change(make_change: fn(edit Show), control: Str? = none) {
-  cancel_drag()
+  cancel_gesture()
   var next = copy @saved.value
   make_change(edit next)
   if next == @saved.value { return }
@@ -43,14 +41,14 @@ pub fn change(make_change: fn(edit Show), control: Str? = none) {
 pub fn close_step() { @open_step = none }
 
 pub fn undo_step() {
-  cancel_drag()
+  cancel_gesture()
   var next = copy @saved.value
   if @history.undo(edit next) { @saved.set(next) }
   close_step()
 }
 
 pub fn redo_step() {
-  cancel_drag()
+  cancel_gesture()
   var next = copy @saved.value
   if @history.redo(edit next) { @saved.set(next) }
   close_step()
@@ -58,25 +56,21 @@ pub fn redo_step() {
 
 // Undo mustn't wipe out what another tab has done.
 fn forget_history() {
-  cancel_drag()
+  cancel_gesture()
   @history.clear()
   close_step()
 }
 
-pub fn begin_drag(drag: Drag) { @drag = drag }
+pub fn hold(gesture: Gesture) { @gesture = gesture }
 
-pub fn drag_to(time: Time, is_far: Bool) {
-  if edit @drag is some(drag) and (is_far or drag.to is not none) { drag.to = time }
+pub fn finish_gesture() {
+  finished = @gesture.take() else return
+  change(it => finished.apply(edit it))
 }
 
-pub fn finish_drag() {
-  finished = @drag.take() else return
-  change(it => finished.apply(edit it.timeline))
-}
+pub fn cancel_gesture() { @gesture = none }
 
-pub fn cancel_drag() { @drag = none }
-
-fn dragged(take show: Show, drag: Drag?) -> Show {
-  if drag is some(held) { held.apply(edit show.timeline) }
+fn with_gesture(take show: Show, gesture: Gesture?) -> Show {
+  if gesture is some(held) { held.apply(edit show) }
   show
 }

@@ -4,7 +4,7 @@
   border-radius: 5px;
   background: var(--well);
   cursor: copy;
-  touch-action: none;
+  touch-action: pan-y;
 }
 
 .voice-lane .hint {

@@ -1,6 +1,6 @@
 // The announcer's breaks on the timeline, which are laid, moved and trimmed by dragging.
 import icons { Icon }
-import ../rules/drag { Drag, Grip }
+import ../rules/gesture { Drag, Grip }
 import ../rules/timeline { Break, Time }
 import ../state/breaks
 import ../state/selection
@@ -17,37 +17,39 @@ data Press { pointer: Int, x: F64, grip: Grip }
 
 var held: Press? = none
 
-pub fn time_under(event: PointerEvent) -> Time {
+fn time_under(event: PointerEvent) -> Time {
   length = studio.timeline.length
   (event.x / event.width * F64(length)).round().to_int_clamped(0, length)
 }
 
 fn take_hold(event: PointerEvent) {
   on_break = @pressed_grip.take()
-  if event.button != 0 or studio.is_dragging { return }
+  if event.button != 0 or studio.gesture is not none { return }
   from = time_under(event)
   grip = on_break else Grip.new(studio.timeline.gap_at(from) else return)
   @held = Press { pointer: event.id, x: event.x, grip }
-  studio.begin_drag(Drag { grip, from })
+  studio.hold(:drag(Drag { grip, from }))
 }
 
 // The break is picked as it's moved or let go. To pick it any sooner would take away a field that's
 // half typed before its entry was made.
 fn follow(event: PointerEvent) {
   press = @held else return
-  if event.id != press.pointer or not studio.is_dragging { return }
-  studio.drag_to(time_under(event), is_far: (event.x - press.x).abs() >= drag_pixels)
+  some(:drag(drag)) = studio.gesture else return
+  if event.id != press.pointer { return }
+  if drag.to is none and (event.x - press.x).abs() < drag_pixels { return }
+  studio.hold(:drag(Drag { ..drag, to: time_under(event) }))
   selection.pick_part(:talk(press.grip.index()))
 }
 
 fn release(event: PointerEvent) {
   press = @held else return
   if event.id != press.pointer { return }
-  if studio.is_dragging or press.grip is not :new(_) {
+  if studio.gesture is not none or press.grip is not :new(_) {
     selection.pick_part(:talk(press.grip.index()))
   }
 
-  studio.finish_drag()
+  studio.finish_gesture()
   @held = none
 }
 
@@ -61,7 +63,7 @@ pub view VoiceLane() {
     on.pointerdown={take_hold(event)}
     on.pointermove={follow(event)}
     on.pointerup={release(event)}
-    on.pointercancel={if event.id == @held?.pointer { studio.cancel_drag() }}
+    on.pointercancel={if event.id == @held?.pointer { studio.cancel_gesture() }}
   >
     if studio.timeline.breaks.is_empty() {
       <p class="hint">"Drag here to give the announcer a turn."</p>
