@@ -7,6 +7,7 @@ import ../rules/version { Version }
 import ../state/player
 import ../state/selection
 import ../state/studio
+import ./bar_tools { BarTools }
 import ./colors { bar_hue }
 import ./hear_button { HearButton }
 import ./piano_roll { PianoRoll }
@@ -62,6 +63,7 @@ pub view Editor() {
     <p class="hint">
       "Click to add a note, drag sideways to hold it, and click it again to take it out. The tinted rows suit the chord."
     </p>
+    <BarTools/>
   </section>
 }
 

@@ -1,0 +1,75 @@
+import test_tabs { css }
+import ../helpers { bars_in, open_phrase_show, saved_melody }
+
+with test_tabs
+
+test "a melody is typed, and undone in one step" {
+  tab = open_phrase_show(125, [])
+  tab.click("Bar 2")
+  expect tab.value("Melody") == ". . . . C5 - - -"
+  tab.type("Melody", "e5 - g5")
+  tab.click("Bar 1")
+  expect saved_melody(tab, 2) == "E5 - G5 . . . . ." and tab.value("Melody") == "C5 - - - . . . ."
+  tab.click("Undo")
+  expect saved_melody(tab, 2) == ". . . . C5 - - -"
+}
+
+test "a mistake in a melody is explained, and what came before it is kept" {
+  tab = open_phrase_show(125, [])
+  tab.type("Melody", "D5 A9")
+  expect tab.is_visible("A9 is out of range. Notes go from C4 to C6.")
+  tab.focus("Copy")
+  expect tab.value("Melody") == "D5 . . . . . . ."
+}
+
+test "versions finish with the ending wherever it's marked" {
+  tab = open_phrase_show(65, [])
+  expect tab.is_visible("1 gap doesn’t fit")
+  tab.click("Bar 4")
+  tab.click("Start the ending here")
+  expect bars_in(tab, 1) == "4 5 6" and tab.texts(css(".tile.ending b")) == ["4", "5", "6"]
+}
+
+test "a bar is added, pasted over, cleared and deleted" {
+  tab = open_phrase_show(125, [])
+  expect tab.is_disabled("Paste")
+  tab.click("Copy")
+  tab.click("Add a bar")
+  expect saved_melody(tab, 2) == ". . . . . . . ." and tab.count(css(".tile")) == 7
+  tab.click("Paste")
+  expect saved_melody(tab, 2) == "C5 - - - . . . ."
+  tab.click("Clear")
+  expect saved_melody(tab, 2) == ". . . . . . . ."
+  tab.click("Delete bar")
+  expect saved_melody(tab, 2) == ". . . . C5 - - -" and tab.count(css(".tile")) == 6
+}
+
+test "a forbidden join stays with its bars when one is added between them" {
+  tab = open_phrase_show(85, [])
+  tab.click("Forbid 1 → 4")
+  tab.click("Bar 2")
+  tab.click("Add a bar")
+  expect tab.attribute(css(".arc.forbidden"), "data-join") == "1 → 5"
+}
+
+test "repeating the last phrase doesn't lengthen the ending" {
+  tab = open_phrase_show(125, [])
+  tab.click("Bar 6")
+  tab.click("Repeat these bars")
+  expect tab.texts(css(".tile span")) == ["C", "F#", "C", "F#", "D", "Ab", "D", "end"]
+}
+
+test "a tune grows to 32 bars and no further" {
+  tab = open_phrase_show(125, [])
+  for _ in 0..6 { tab.click("Repeat these bars") }
+  expect tab.count(css(".tile")) == 30 and tab.is_disabled("Repeat these bars")
+  for _ in 0..2 { tab.click("Add a bar") }
+  expect tab.is_disabled("Add a bar") and tab.is_visible("A tune has at most 32 bars.")
+}
+
+test "a tune shrinks to one bar and no further" {
+  tab = open_phrase_show(25, [])
+  tab.click("Bar 6")
+  for _ in 0..5 { tab.click("Delete bar") }
+  expect tab.is_disabled("Delete bar") and bars_in(tab, 1) == "1"
+}
