@@ -10,6 +10,7 @@ import ./state/studio
 import ./views/break_panel { BreakPanel }
 import ./views/editor { Editor }
 import ./views/gap_panel { GapPanel }
+import ./views/join_table { JoinTable }
 import ./views/schedule { Schedule }
 import ./views/settings { Settings }
 import ./views/toolbar { Toolbar }
@@ -69,6 +70,7 @@ view Page() {
       }
       <Editor/>
       <Settings/>
+      <JoinTable/>
     </main>
     <toasts.ToastList/>
     <tooltips.Tooltips/>
