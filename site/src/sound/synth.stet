@@ -38,8 +38,8 @@ fn hertz(pitch: Int) -> F64 { 440.0 * 2.0.pow(F64(pitch - 69) / 12.0) }
 fn play(edit samples: [F64], instrument: Instrument, frequency: F64, level: F64) {
   match instrument {
     :kick => thump(edit samples)
-    :snare => hiss(edit samples, Resonator(2_200.0, 3_000.0), 22.0)
-    :cymbal => hiss(edit samples, Resonator(8_500.0, 3_500.0), 4.0 * rate / F64(samples.size))
+    :snare => hiss(edit samples, 2_200.0, 22.0)
+    :cymbal => hiss(edit samples, 8_500.0, 4.0 * rate / F64(samples.size))
     else => ring(edit samples, frequency, timbre(instrument))
   }
 
@@ -81,9 +81,9 @@ fn thump(edit samples: [F64]) {
   }
 }
 
-fn hiss(edit samples: [F64], take filter: Resonator, fading: F64) {
+fn hiss(edit samples: [F64], center: F64, fading: F64) {
   fade = decay(fading)
-  var noise = random.new(1), loudness = 1.8
+  var filter = Resonator(center, 3_200.0), noise = random.new(1), loudness = 1.8
   for i in 0..samples.size {
     samples[i] = loudness * filter.pass(noise.float() * 2.0 - 1.0)
     loudness *= fade

@@ -30,3 +30,7 @@ pub fn pick_part(part: Part) { @picked_part = part }
 pub fn pick_bar(bar: BarIndex) { @picked_bar = bar }
 
 pub fn pick_join(join: Join?) { @picked_join = join }
+
+pub fn start_over() {
+  (@picked_part, @picked_bar, @picked_join) = (:gap(0), 0, none)
+}

@@ -1,8 +1,7 @@
 import icons { Icon }
 import widgets/menus
-import widgets/toasts
 import ../rules/examples { Example }
-import ../rules/show { Show }
+import ../state/files
 import ../state/studio
 
 pub view Toolbar() {
@@ -25,19 +24,38 @@ pub view Toolbar() {
     >
       <Icon name={icons.redo_2}/>
     </button>
+    <OpenButton/>
+    <button class="ghost" on.click={files.save()}>"Save"</button>
     <menus.Menu>
       view label() { <Icon name={icons.radio}/>"Start from…" }
       for example in Example.all {
-        <menus.MenuItem on.click={open(example.show(), example.title)}>
+        <menus.MenuItem on.click={files.open(example.show(), example.title)}>
           {example.title}
         </menus.MenuItem>
       }
     </menus.Menu>
+    <button disabled={files.record.running} on.click={files.record()}>
+      <Icon name={icons.download}/>
+      if files.record.running { "Recording… {files.percent_recorded}%" } else { "Download WAV" }
+    </button>
   </div>
 }
 
-fn open(show: Show, name: Str) {
-  if show == studio.show { return }
-  studio.change(it => it = copy show)
-  toasts.show("Opened “{name}”. Undo brings back what you had.")
+view OpenButton() {
+  // A new key replaces the field, so that the same file can be chosen again.
+  var files_chosen = 0
+
+  <label class="button ghost open">
+    "Open"
+    <input
+      type="file"
+      class="sr-only"
+      accept=".json,application/json"
+      key={@files_chosen}
+      on.change={
+        for file in event.files { files.open_file(file) }
+        @files_chosen += 1
+      }
+    />
+  </label>
 }

@@ -1,0 +1,67 @@
+// Takes the show out of the page, as a recording or as a file to open again.
+import json
+import widgets/toasts
+import ../rules/show { Show }
+import ../sound/mixer { Mixer }
+import ../sound/score { ms_per_tenth }
+import ../sound/synth { samples_per_ms }
+import ../sound/wav
+import ./player
+import ./selection
+import ./studio
+
+const block_ms = 2_000
+
+// This is several times the size of any show's file, and keeps a recording from being read as one.
+const largest_file = 20_000_000
+
+pub var percent_recorded = 0
+
+// It records the show as it was when the button was pressed.
+pub action record() {
+  skip if running
+
+  length = studio.timeline.length * ms_per_tenth
+  flagged = studio.arranged.flagged().size
+  var mixer = Mixer(score.whole_show(studio.arranged))
+  var bytes = wav.header(u32(length * samples_per_ms))
+  while mixer.position < length {
+    @percent_recorded = mixer.position * 100 / length
+
+    // This lets the page draw, and answer clicks.
+    await sleep(1ms)
+    wav.add_samples(edit bytes, mixer.next_block(min(block_ms, length - mixer.position)))
+  }
+
+  Files.download(Files.from_bytes("radio-show.wav", "audio/wav", bytes))
+  if flagged > 0 {
+    toasts.show(
+      "The recording is silent in {flagged.with_noun("gap", "gaps")} that didn’t fit.",
+      kind: :warning,
+    )
+  }
+}
+
+pub fn save() {
+  Files.download(Files.from_bytes("radio-show.json", "application/json", json.encode(studio.show)))
+}
+
+pub action open_file(file: File) {
+  restart if running
+
+  text = if Files.size(file) <= largest_file { await Files.read_text(file) } else { none }
+  match json.try_decode<Show>(text else "") {
+    some(show) => open(show, Files.name(file))
+    none =>
+      toasts.show("“{Files.name(file)}” isn’t a show that was saved from this page.", kind: :error)
+  }
+}
+
+pub fn open(show: Show, name: Str) {
+  player.stop()
+  player.seek(0)
+  selection.start_over()
+  if show == studio.show { return }
+  studio.change(it => it = copy show)
+  toasts.show("Opened “{name}”. Undo brings back what you had.")
+}
