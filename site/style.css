@@ -42,7 +42,8 @@ main {
 }
 
 @media (min-width: 1000px) {
-  main { grid-template-columns: minmax(0, 1fr) 24rem; }
+  main { grid-template-columns: minmax(0, 1fr) 24rem; grid-auto-flow: dense; }
+  main > .beside { grid-column: 2; }
   main > .whole { grid-column: 1 / -1; }
 }
 
@@ -80,11 +81,14 @@ h2 {
   background: var(--card);
 }
 
+.panel :is(p, h2) { margin: 0; }
+
 .panel > header {
   display: flex;
   flex-wrap: wrap;
   gap: 0.4rem 0.9rem;
   align-items: center;
+  margin: 0;
 }
 
 .fields {

@@ -63,11 +63,11 @@ view Page() {
           </p>
         </footer>
       </section>
-      <TuneMap/>
       match selection.part {
         :gap(index) => <GapPanel index={index}/>
         :talk(index) => <BreakPanel key={index} index={index}/>
       }
+      <TuneMap/>
       <Editor/>
       <Settings/>
       <JoinTable/>

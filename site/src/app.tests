@@ -1,5 +1,5 @@
-import test_tabs { css, open_tab, wait }
-import ./helpers { bars_in, start_from }
+import test_tabs { becomes_true, css, open_tab, wait }
+import ./helpers { FakeSpeaker, bars_in, open_phrase_show, start_from }
 
 with test_tabs
 
@@ -44,4 +44,24 @@ test "the show can still be changed when the browser's storage is full" {
   tab.set_storage_full(true)
   start_from(tab, "Eight blank bars")
   expect bars_in(tab, 1) == "1 2 3 4 5 6 7 8"
+}
+
+test "the page fits a phone" {
+  tab = open_tab("/")
+  tab.resize(360, 740)
+  tab.click("List them")
+  expect not tab.overflows_horizontally(css("html"))
+}
+
+test "nothing that's clicked or typed at random breaks the page" with Speaker = FakeSpeaker {} {
+  set_time_limit(180s)
+  tab = open_phrase_show(each(45, 125), [(25, 40)])
+  tab.run_random_steps(60)
+}
+
+test "a long show scrolls to keep the playhead in view" with Speaker = FakeSpeaker {} {
+  tab = open_phrase_show(6_000, [])
+  tab.type("Playhead", "4000")
+  tab.click("Play the show")
+  expect becomes_true(5s, () => 0.0 < tab.bounding_box(css(".playhead")).x < 400.0)
 }

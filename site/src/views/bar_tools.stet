@@ -14,16 +14,15 @@ pub view BarTools() {
   live room = max_bars - studio.tune.bars.size
   live phrase_size = selection.phrase.1 - selection.phrase.0 + 1
 
-  <div class="row" role="group" aria-label="Bar {@index + 1}’s tools">
-    <MelodyField key={@index} index={@index} bar={@bar}/>
+  <MelodyField key={@index} index={@index} bar={@bar}/>
+  <div class="row tools" role="group" aria-label="Bar {@index + 1}’s tools">
     <button
+      class="small"
       disabled={@index == studio.tune.ending}
       on.click={studio.change(it => it.tune.mark_ending(@index))}
     >
       <Icon name={icons.flag_triangle_right}/>"Start the ending here"
     </button>
-  </div>
-  <div class="row tools">
     <button
       class="small"
       disabled={@room == 0}

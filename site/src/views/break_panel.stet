@@ -25,7 +25,7 @@ pub view BreakPanel(index: Size) {
     }
   }
 
-  <section class="panel" aria-label="The chosen break">
+  <section class="panel beside" aria-label="The chosen break">
     <header>
       <h2>"Break {index + 1}"</h2>
       <button class="small ghost end" on.click={breaks.remove(index)}>

@@ -38,8 +38,11 @@
   min-width: 0;
 }
 
-/* A phone has room for two bars to a row. */
+/* A phone shows only the chosen bar, so that its rows are tall enough for a finger. */
 @media (max-width: 700px) {
-  .phrase { grid-template-columns: repeat(2, minmax(0, 1fr)); }
-  .chord { grid-template-columns: 1fr; }
+  .column { display: contents; }
+  .title { grid-row: 1; padding-block: 0.5rem; }
+  .title i { display: none; }
+  .column > :global(:not(.title)) { grid-column: 1 / -1; }
+  .column:not(.chosen) > :global(:not(.title)) { display: none; }
 }

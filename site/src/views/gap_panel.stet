@@ -10,7 +10,7 @@ import ./words
 pub view GapPanel(index: Size) {
   live gap = studio.arranged.gap(index)
 
-  <section class="panel gap-panel" aria-label="The chosen gap" tabindex="-1">
+  <section class="panel beside gap-panel" aria-label="The chosen gap" tabindex="-1">
     <header>
       <h2>"Gap {index + 1}"</h2>
       <p class="hint">

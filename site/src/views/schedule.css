@@ -23,6 +23,7 @@
   flex: 1;
   min-width: 0;
   overflow-x: auto;
+  scroll-behavior: smooth;
   padding: 0 3px 6px;
 }
 

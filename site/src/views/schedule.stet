@@ -9,9 +9,18 @@ import ./words
 const least_pixels_per_second = 7
 
 pub view Schedule() {
+  // Every five seconds, the playhead is brought back near the left edge.
+  live stretch = player.time / 50
+
+  task follow_playhead {
+    restart on @stretch, player.is_on_air
+
+    if player.is_on_air { Window.scroll("schedule", max(@stretch * 5 - 10, 0) * least_pixels_per_second, 0) }
+  }
+
   <div class="schedule">
     <div class="lane-names" aria-hidden="true"><span>"Music"</span><span>"Announcer"</span></div>
-    <div class="scroller">
+    <div id="schedule" class="scroller">
       <div
         class="lanes"
         style.min-width="{studio.timeline.length * least_pixels_per_second / 10}px"

@@ -1,9 +1,11 @@
 .slider {
+  display: grid;
+  margin-top: 0.5rem;
   grid-template-columns: auto 1fr;
   gap: 0.2rem 0.6rem;
 }
 
-.slider input { grid-column: 1 / -1; }
+.slider :is(input, small) { grid-column: 1 / -1; }
 
 .reading {
   color: var(--gold);

@@ -22,6 +22,7 @@ pub view Settings() {
     </div>
     <Slider
       label="Tempo"
+      hint="The speed that the tune is written at."
       reading="{@pace.bpm} bpm"
       min={50}
       max={200}
@@ -30,6 +31,7 @@ pub view Settings() {
     />
     <Slider
       label="Tempo leeway"
+      hint="How far a version may hurry or drag to fit its gap."
       reading="±{@pace.leeway}%, {words.tempo_range(@pace)}"
       min={0}
       max={10}
@@ -38,6 +40,7 @@ pub view Settings() {
     />
     <Slider
       label="Longest silence"
+      hint="How early the music may finish. It always leaves 0.2 s for a breath."
       reading="{words.seconds(@pace.silence)} before talk"
       min={3}
       max={30}
@@ -46,6 +49,7 @@ pub view Settings() {
     />
     <Slider
       label="Roughest join"
+      hint="Lower this to let in more joins, which are easier to hear."
       reading="{studio.show.threshold}% smooth"
       min={0}
       max={100}
@@ -55,7 +59,7 @@ pub view Settings() {
   </section>
 }
 
-view Slider(label: Str, reading: Str, min: Int, max: Int, number: Int, on.slide: Int) {
+view Slider(label: Str, hint: Str, reading: Str, min: Int, max: Int, number: Int, on.slide: Int) {
   <label class="slider">
     <span>{label}</span>
     <span class="reading">{reading}</span>
@@ -69,6 +73,7 @@ view Slider(label: Str, reading: Str, min: Int, max: Int, number: Int, on.slide:
       on.input={on.slide(value)}
       on.change={studio.close_step()}
     />
+    <small>{hint}</small>
   </label>
 }
 

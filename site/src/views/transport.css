@@ -62,3 +62,12 @@
 }
 
 .caption.spoken { color: var(--paper); }
+
+@media (max-width: 700px) {
+  .caption {
+    flex-basis: 100%;
+    order: 1;
+    height: 2.5em;
+    white-space: normal;
+  }
+}

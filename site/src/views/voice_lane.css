@@ -16,6 +16,7 @@
 .talk {
   position: absolute;
   inset-block: 0;
+  container-type: inline-size;
   display: flex;
   gap: 0.15rem;
   align-items: center;
@@ -52,4 +53,9 @@
   font: italic 0.8rem var(--font-heading);
   text-overflow: ellipsis;
   white-space: nowrap;
+}
+
+@container (max-width: 90px) {
+  .script { position: absolute; opacity: 0; pointer-events: none; }
+  .talk :global(svg) { margin: auto; }
 }
