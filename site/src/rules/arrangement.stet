@@ -79,3 +79,14 @@ pub fn Arrangement.remedies(self, index: Size) -> List<Time> {
   if @fitter.longer_fit(length) is some(longer) { nearest.push(longer) }
   nearest.filter(other => @show.timeline.can_resize_gap(index, other))
 }
+
+// Where to put a break of this length in a gap: near its middle, with music that fits on both sides
+// if that can be had.
+pub fn Arrangement.place_for_break(self, index: Size, length: Time) -> Span {
+  gap = @gap(index)
+  spare = gap.length() - length
+  leads = List.filled_by(spare + 1, lead => lead).sorted_by(lead => (2 * lead - spare).abs())
+  fitting = leads.first_where(lead => @fitter.can_fill(lead) and @fitter.can_fill(spare - lead))
+  start = gap.start + (fitting else leads[0])
+  Span { start, end: start + length }
+}

@@ -72,12 +72,18 @@ pub fn Fitter.fit(self, gap: Time) -> Version? {
   Version { bars: @routes.cheapest(@first_bar(choice.count), choice.count), tempo: choice.tempo }
 }
 
+pub fn Fitter.can_fill(self, gap: Time) -> Bool {
+  require gap <= @longest
+
+  @best_choice(gap) is not none
+}
+
 // The nearest lengths of gap that could be filled, below and above this one.
 pub fn Fitter.shorter_fit(self, gap: Time) -> Time? {
   require gap <= @longest
 
   for length in reverse 0..gap {
-    if @best_choice(length) is not none { return length }
+    if @can_fill(length) { return length }
   }
 
   none
@@ -85,7 +91,7 @@ pub fn Fitter.shorter_fit(self, gap: Time) -> Time? {
 
 pub fn Fitter.longer_fit(self, gap: Time) -> Time? {
   for length in gap + 1..=@longest {
-    if @best_choice(length) is not none { return length }
+    if @can_fill(length) { return length }
   }
 
   none

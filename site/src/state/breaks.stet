@@ -1,11 +1,11 @@
 // Changes to the breaks that are made by a button or a key.
 import widgets/toasts
 import ../rules/gesture { usual_break }
-import ../rules/timeline { Span, shortest_break }
+import ../rules/timeline { shortest_break }
 import ./selection
 import ./studio
 
-// Lays a break in the middle of the chosen gap, or else of the longest one.
+// Lays a break in the chosen gap, or else in the longest one.
 pub fn add() {
   studio.cancel_gesture()
   index = gap_to_split()
@@ -14,9 +14,8 @@ pub fn add() {
     return toasts.show("There’s no room for another break. Make the show longer first.")
   }
 
-  length = min(usual_break, gap.length())
-  start = gap.start + (gap.length() - length) / 2
-  studio.change(it => _ = it.timeline.lay(index, Span { start, end: start + length }))
+  span = studio.arranged.place_for_break(index, min(usual_break, gap.length()))
+  studio.change(it => _ = it.timeline.lay(index, span))
   selection.pick_part(:talk(index))
 }
 

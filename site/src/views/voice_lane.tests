@@ -90,3 +90,10 @@ test "a new break goes in the middle of the chosen gap, until there's no room" {
   expect saved_breaks(tab) == [(0, 20), (20, 40), (40, 50), (50, 90), (90, 100)]
   expect tab.is_visible("There’s no room for another break. Make the show longer first.")
 }
+
+test "a new break goes where the music fits on both sides of it" {
+  // Four bars fill from 7.9 to 9.3 s, and six from 11.8 to 13.5 s, so the middle wouldn't do.
+  tab = open_phrase_show(255, [])
+  tab.click("Add a break")
+  expect saved_breaks(tab) == [(93, 133)] and tab.is_visible("Every gap fits")
+}
