@@ -2,6 +2,7 @@
 
 .tile {
   position: relative;
+  container-type: inline-size;
   display: grid;
   flex: 1 1 0;
   grid-template-columns: minmax(0, 1fr);
@@ -42,4 +43,8 @@
   z-index: 2;
   background: #fff;
   box-shadow: 0 0 16px 2px oklch(0.8 0.15 var(--hue));
+}
+
+@container (max-width: 30px) {
+  .tile span { font-size: 0.56rem; letter-spacing: -0.03em; }
 }

@@ -35,8 +35,13 @@
   font-weight: 600;
 }
 
-@container (max-width: 12px) {
-  .block span { font-size: 0.5rem; }
+/* Where the bars are too narrow for their numbers, the colors have to tell them apart. */
+@container (max-width: 15px) {
+  .block span { font-size: 0.6rem; letter-spacing: -0.04em; }
+}
+
+@container (max-width: 11px) {
+  .block span { opacity: 0; }
 }
 
 .splice {

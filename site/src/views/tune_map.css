@@ -5,12 +5,14 @@
 }
 
 svg {
+  --faint: 0.32;
   display: block;
   width: 100%;
   overflow: visible;
   color: var(--skip);
 }
 
+svg.crowded { --faint: 0.08; }
 svg.repeats { color: var(--repeat); }
 
 text {
@@ -35,7 +37,7 @@ text {
 
 .tip { fill: currentColor; }
 
-.arc.spare .line { opacity: 0.28; }
+.arc.spare .line { opacity: var(--faint); }
 .arc:is(.spare, .forbidden):not(:hover, .chosen, .sounding) .tip { display: none; }
 .arc.elsewhere .line { opacity: 0.8; stroke-width: 1.8; }
 .arc.here .line { filter: drop-shadow(0 0 4px currentColor); stroke-width: 4; }

@@ -43,6 +43,7 @@ view Arcs(are_repeats: Bool) {
 
   <svg
     class.repeats={are_repeats}
+    class.crowded={@shown.size > 60}
     viewBox="0 0 {width} {height}"
     role="img"
     aria-label={if are_repeats { "Joins that repeat bars" } else { "Joins that skip bars" }}
