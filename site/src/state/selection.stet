@@ -27,7 +27,11 @@ pub live phrase: (BarIndex, BarIndex) = (
 
 pub fn pick_part(part: Part) { @picked_part = part }
 
-pub fn pick_bar(bar: BarIndex) { @picked_bar = bar }
+// A note that's being drawn is given up, since its bar may go out of sight.
+pub fn pick_bar(bar: BarIndex) {
+  studio.cancel_gesture()
+  @picked_bar = bar
+}
 
 pub fn pick_join(join: Join?) { @picked_join = join }
 

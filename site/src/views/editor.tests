@@ -66,3 +66,25 @@ test "the editor turns to the next phrase, and plays it" {
   tab.click("Whole tune")
   expect tab.texts(css(".tile.sounding b")) == ["1"]
 }
+
+test "a stroke whose bar is paged away doesn't block the next one" {
+  tab = open_phrase_show(125, [])
+  point_at_cell(tab, 5, 3)
+  tab.pointer_down()
+  tab.press_in("Later bars", "enter")
+  tab.pointer_up()
+  tab.click("Earlier bars")
+  expect tab.texts(css("[aria-label='Notes of bar 1'] .note")) == ["C5"]
+  draw(tab, 0, 7, 7)
+  expect saved_melody(tab, 1) == "C5 - - - . . . C6"
+}
+
+test "a finger adds and takes out notes" {
+  tab = open_phrase_show(125, [])
+  for (x, y) in [(195.0, 6.0), (39.0, 162.0)] {
+    tab.finger_down(css("[aria-label='Notes of bar 1']"), x, y)
+    tab.finger_up()
+  }
+
+  expect saved_melody(tab, 1) == ". . . . . . . C6"
+}

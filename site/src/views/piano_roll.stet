@@ -20,8 +20,8 @@ pub view PianoRoll(index: BarIndex, bar: Bar) {
     if event.button != 0 or studio.gesture is not none { return }
     (step, pitch) = cell_under(event)
     @pointer = event.id
-    studio.hold(:stroke(Stroke { bar: index, pitch, from: step }))
     selection.pick_bar(index)
+    studio.hold(:stroke(Stroke { bar: index, pitch, from: step }))
     if bar.note_at(step)?.pitch != pitch { player.sound_note(pitch) }
   }
 
