@@ -2,6 +2,9 @@
 import ./score { Sound }
 import ./synth { samples_per_ms }
 
+// This leaves room for the loudest chords, so that the soft limit on a sample is seldom heard.
+const volume = 0.7
+
 // `waiting` has the latest sound first. `ahead` has what's been mixed from `position` on.
 pub type Mixer { waiting: List<Sound>, ahead: List<F64> = [], pub readonly position: Int }
 
@@ -19,7 +22,7 @@ pub fn Mixer.next_block(edit self, ms: Int) -> List<F32> {
 
   count = ms * samples_per_ms
   @make_room(count)
-  block = @ahead[..count].map(sample => F32(sample.tanh()))
+  block = @ahead[..count].map(sample => F32((sample * volume).tanh()))
   @ahead.remove_range(0, count)
   @position += ms
   block

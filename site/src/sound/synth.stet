@@ -107,7 +107,7 @@ fn say(edit samples: [F64], syllable: Syllable) {
     }
   }
 
-  shape(edit samples, 0.45, attack_ms: 12, release_ms: 25)
+  shape(edit samples, 0.6, attack_ms: 12, release_ms: 25)
 }
 
 // Fades a sound in and out, so that it neither starts nor stops with a click.
