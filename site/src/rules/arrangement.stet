@@ -55,7 +55,9 @@ pub fn Arrangement.is_flagged(self, index: Size) -> Bool {
 }
 
 pub fn Arrangement.flagged(self) -> List<Size> {
-  claim every index in 0..@versions.size { result.has(index) == @is_flagged(index) }
+  claim every index, version in @versions {
+    result.has(index) == (version is none and @gap(index).start < @gap(index).end)
+  }
 
   List.filled_by(@versions.size, index => Size(index)).filter(index => @is_flagged(index))
 }

@@ -15,7 +15,9 @@ pub view Schedule() {
   task follow_playhead {
     restart on @stretch, player.is_on_air
 
-    if player.is_on_air { Window.scroll("schedule", max(@stretch * 5 - 10, 0) * least_pixels_per_second, 0) }
+    if player.is_on_air {
+      Window.scroll("schedule", max(@stretch * 5 - 10, 0) * least_pixels_per_second, 0)
+    }
   }
 
   <div class="schedule">
