@@ -60,10 +60,7 @@ pub fn Fitter.fit(self, gap: Time) -> Version? {
 
   choice = @best_choice(gap) else {
     prove every version: Version { not @accepts(gap, version) } by {
-      if @accepts(gap, version) {
-        finds_every_route(@routes, version.bars)
-        prove @choice(gap, version.bars.size) is not none
-      }
+      if @accepts(gap, version) { finds_every_route(@routes, version.bars) }
     }
 
     return none

@@ -25,10 +25,6 @@ pub fn find(tune: Tune, threshold: Percent) -> List<ScoredJoin> {
 
   var joins = List<ScoredJoin>()
   for from in 0..tune.ending {
-    invariant every join: Join {
-      if join.from < from and is_smooth_jump(tune, threshold, join) { lists(joins, join) }
-    }
-
     for to in 0..=tune.ending {
       invariant every join: Join {
         is_done = join.from < from or (join.from == from and join.to < to)
