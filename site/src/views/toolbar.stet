@@ -1,4 +1,5 @@
 import icons { Icon }
+import uploads
 import widgets/menus
 import ../rules/examples { Example }
 import ../state/files
@@ -24,7 +25,7 @@ pub view Toolbar() {
     >
       <Icon name={icons.redo_2}/>
     </button>
-    <OpenButton/>
+    <uploads.FileButton class="ghost" accept=".json" multiple={false} on.files={for file in value { files.open_file(file) }}>"Open"</uploads.FileButton>
     <button class="ghost" on.click={files.save()}>"Save"</button>
     <menus.Menu>
       view label() { <Icon name={icons.radio}/>"Start from…" }
@@ -39,23 +40,4 @@ pub view Toolbar() {
       if files.record.running { "Recording… {files.percent_recorded}%" } else { "Download WAV" }
     </button>
   </div>
-}
-
-view OpenButton() {
-  // A new key replaces the field, so that the same file can be chosen again.
-  var files_chosen = 0
-
-  <label class="button ghost open">
-    "Open"
-    <input
-      type="file"
-      class="sr-only"
-      accept=".json,application/json"
-      key={@files_chosen}
-      on.change={
-        for file in event.files { files.open_file(file) }
-        @files_chosen += 1
-      }
-    />
-  </label>
 }
