@@ -51,3 +51,15 @@ test "of two lengths that take as many joins, the one that's nearer the tempo wi
   version = Fitter(show, 600).fit(265) else panic("it should fit")
   expect version.bars.size == 13 and version.tempo == 12_000 and version.splices().size == 1
 }
+
+test "a slightly rougher join wins over a large change of tempo" {
+  // Thirteen bars would take a seamless repeat of four, but have to go 7% faster.
+  tune = sketch.tune(["C", "C", "C", "C", "C", "C", "C", "C", "G7 G5"], 8)
+  show = Show { ..phrase_twice(), tune, pace: Pace { bpm: 120, leeway: 10 } }
+  version = Fitter(show, 600).fit(245) else panic("it should fit")
+  expect version.bars.size == 12 and version.tempo == 12_000
+}
+
+test "the smoothest join is taken even when rougher ones are let in" {
+  expect bars_for(Show { ..phrase_twice(), threshold: 0 }, 85) == "1456"
+}

@@ -27,3 +27,10 @@ test "the announcer talks from the start of a break until just before its end" {
 test "a gap that can't be fitted is silent" {
   expect whole_show(Arrangement(phrase_show(105, []))).is_empty()
 }
+
+test "the bass walks until the tune's last bar, and then holds one note to its end" {
+  sounds = whole_show(Arrangement(phrase_show(125, [])))
+  bass = sounds.filter(sound => sound.source is :note(:bass, _, _) and sound.start >= 9_000)
+  expect bass.map(sound => (sound.start, sound.end))
+    == [(9_000, 9_500), (9_500, 10_000), (10_000, 12_000)]
+}

@@ -56,3 +56,10 @@ test "picking a bar marks those that are like it" {
   expect tab.texts(css(".tile.alike b")) == ["4"] and tab.texts(css(".tile.ending b")) == ["6"]
   expect tab.attribute("Bar 1", "data-tip") == "0% like bar 2"
 }
+
+test "a bar's picture has its notes at their steps, with the high ones at the top" {
+  tab = open_phrase_show(125, [])
+  low = css("[aria-label='Bar 5'] rect:last-child")
+  expect tab.attribute(low, "x") == "3" and tab.attribute(low, "y") == "22"
+  expect tab.attribute(css("[aria-label='Bar 6'] rect:first-child"), "y") == "0"
+}
