@@ -74,9 +74,9 @@ fn shipping() -> Show {
     "Am A4 - C5 - E5 - A5 -",
     "Am A5 - - - - - - -",
   ]
-  timeline = with_breaks(1_250, [
+  timeline = with_breaks(1_115, [
     (280, 370, "And now the forecast for the paddling pool. Calm, becoming choppy after lunch."),
-    (840, 920, "Bird bath: moderate, occasionally pigeons. Water butt: rising slowly. Good night."),
+    (872, 952, "Bird bath: moderate, occasionally pigeons. Water butt: rising slowly. Good night."),
   ])
   Show {
     tune: sketch.tune(bars, 13),

@@ -23,7 +23,8 @@ pub view JoinTable() {
         "{studio.known_joins.size} found. A join is smooth if the bars on either side of the jump sound like the ones they replace."
       </p>
       <button class="small end" aria-expanded={@is_open} on.click={@is_open = not @is_open}>
-        <Icon name={icons.list}/>"List them"
+        <Icon name={icons.list}/>
+        if @is_open { "Hide the list" } else { "List them" }
       </button>
     </header>
     if @is_open and not studio.known_joins.is_empty() { <Rows/> }

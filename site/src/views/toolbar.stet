@@ -25,7 +25,14 @@ pub view Toolbar() {
     >
       <Icon name={icons.redo_2}/>
     </button>
-    <uploads.FileButton class="ghost" accept=".json" multiple={false} on.files={for file in value { files.open_file(file) }}>"Open"</uploads.FileButton>
+    <uploads.FileButton
+      class="ghost"
+      accept=".json"
+      multiple={false}
+      on.files={for file in value { files.open_file(file) }}
+    >
+      "Open"
+    </uploads.FileButton>
     <button class="ghost" on.click={files.save()}>"Save"</button>
     <menus.Menu>
       view label() { <Icon name={icons.radio}/>"Start from…" }
