@@ -29,6 +29,10 @@ pub spec fn is_settled(show: Show, gap: Span, found: Version?) -> Bool {
 pub fn Arrangement.new(take show: Show) -> Arrangement {
   claim result.show == show
 
+  // The other claims would hold of a search that gave up, or never finished.
+  claim never panics
+  claim terminates
+
   fitter = Fitter(show, min(show.timeline.length + lookahead, max_length))
   versions = List.filled_by(show.timeline.breaks.size + 1, index => fit_gap(show, fitter, index))
   Arrangement { show, versions, fitter }
@@ -56,7 +60,8 @@ pub fn Arrangement.is_flagged(self, index: Size) -> Bool {
 
 pub fn Arrangement.flagged(self) -> List<Size> {
   claim every index, version in @versions {
-    result.has(index) == (version is none and @gap(index).start < @gap(index).end)
+    gap = @show.timeline.gap(index)
+    result.has(index) == (version is none and gap.start < gap.end)
   }
 
   List.filled_by(@versions.size, index => Size(index)).filter(index => @is_flagged(index))

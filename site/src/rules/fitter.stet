@@ -1,6 +1,7 @@
 // Builds the version for a gap of any length.
 import ./joins
-import ./pace { Pace, Tempo, fills }
+import ./pace { Pace, Tempo }
+import ./promises { fills, may_follow }
 import ./routes { Routes, finds_every_route, has_move, is_route }
 import ./show { Show }
 import ./timeline { Time }
@@ -23,6 +24,7 @@ data Choice { count: Size, tempo: Tempo, cost: i128 }
 
 pub fn Fitter.new(show: Show, longest: Time) -> Fitter {
   claim result.is_for(show) and result.longest == longest
+  claim never panics
 
   moves = joins.moves(show.tune, show.threshold)
   routes = Routes(moves, show.tune.bars.size - 1, show.pace.most_bars(longest))
@@ -35,7 +37,7 @@ pub spec fn Fitter.is_for(self, show: Show) -> Bool {
     and @routes.goal == show.tune.bars.size - 1
     and every from: BarIndex {
       every to: BarIndex {
-        has_move(@routes.moves, from, to) == joins.may_follow(show.tune, show.threshold, from, to)
+        has_move(@routes.moves, from, to) == may_follow(show.tune, show.threshold, from, to)
       }
     }
 }
@@ -53,6 +55,7 @@ pub spec fn Fitter.accepts(self, gap: Time, version: Version) -> Bool {
 
 pub fn Fitter.fit(self, gap: Time) -> Version? {
   require gap <= @longest
+  claim never panics
   claim if result is some(version) { @accepts(gap, version) }
   claim if result is none {
     every version: Version { not @accepts(gap, version) }

@@ -63,3 +63,24 @@ test "a slightly rougher join wins over a large change of tempo" {
 test "the smoothest join is taken even when rougher ones are let in" {
   expect bars_for(Show { ..phrase_twice(), threshold: 0 }, 85) == "1456"
 }
+
+test "a bar is repeated on its own when nothing else would do" {
+  tune = sketch.tune(["C C5 - - -", "C C5 - - -", "F# . . . . C5 - - -"], 2)
+  var show = Show { ..phrase_twice(), tune }
+  show.tune.forbid(Join { from: 1, to: 0 })
+  expect bars_for(show, 85) == "1123"
+}
+
+test "a jump may cross the whole of the longest tune, either way" {
+  // With every other jump forbidden, it goes from bar 1 to bar 32, or from bar 31 back to bar 1.
+  var tune = sketch.tune(List.filled(32, "C"), 31)
+  for from in 0..31 {
+    for to in 0..32 {
+      if (from, to) != (0, 31) and (from, to) != (30, 0) { tune.forbid(Join { from, to }) }
+    }
+  }
+
+  fitter = Fitter(Show { ..phrase_twice(), tune, pace: Pace { bpm: 120, leeway: 0 } }, 1_300)
+  expect fitter.fit(45)?.bars == [0, 31]
+  expect fitter.fit(1_265)?.bars == version.run(0, 30) + version.run(0, 31)
+}

@@ -1,5 +1,6 @@
 // Where a version may go at the end of each bar.
 import ./likeness { Percent, smoothness }
+import ./promises { is_smooth_jump, may_follow }
 import ./routes { Move, has_move }
 import ./tune { BarIndex, Join, Tune }
 
@@ -9,7 +10,7 @@ const splice_cost = 12
 pub data ScoredJoin { join: Join, smoothness: Percent }
 
 // A jump may land on the ending's first bar, but it never leaves the ending or lands inside it.
-pub fn is_jump(tune: Tune, join: Join) -> Bool {
+fn is_jump(tune: Tune, join: Join) -> Bool {
   join.from < tune.ending and join.to <= tune.ending and join.to != join.from + 1
 }
 
@@ -49,17 +50,8 @@ pub fn known(tune: Tune, threshold: Percent) -> List<ScoredJoin> {
 
 spec fn lists(joins: [ScoredJoin], join: Join) -> Bool { joins.any(found => found.join == join) }
 
-pub spec fn is_smooth_jump(tune: Tune, threshold: Percent, join: Join) -> Bool {
-  is_jump(tune, join) and smoothness(tune, join) >= threshold
-}
-
-pub spec fn may_follow(tune: Tune, threshold: Percent, from: BarIndex, to: BarIndex) -> Bool {
-  join = Join { from, to }
-  (to == from + 1 and to < tune.bars.size)
-    or (is_smooth_jump(tune, threshold, join) and not tune.forbidden.has(join))
-}
-
 pub fn moves(tune: Tune, threshold: Percent) -> List<Move> {
+  claim never panics
   claim every from: BarIndex {
     every to: BarIndex {
       has_move(result, from, to) == may_follow(tune, threshold, from, to)

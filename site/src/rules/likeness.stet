@@ -1,5 +1,5 @@
-// Compares bars, to judge how well a jump would be hidden. These are matters of taste, so they're
-// tested against examples and not proved.
+// Compares bars, to judge how well a jump would be hidden. The weights are matters of taste, so
+// they're tested against examples. What's proved is that copies of a bar are always recognized.
 import ./bar { Bar, Chord, steps_per_bar }
 import ./tune { Join, Tune }
 
@@ -7,6 +7,8 @@ pub type Percent = Int where 0 <= it <= 100
 
 // Half of it is for the chords, and half for the melodies.
 pub fn likeness(a: Bar, b: Bar) -> Percent {
+  claim if a == b { result == 100 }
+
   var melody = 0
   for step in 0..steps_per_bar { melody += step_likeness(a, b, step) }
   (chord_likeness(a.chord, b.chord) + melody / steps_per_bar) / 2
@@ -16,6 +18,12 @@ pub fn likeness(a: Bar, b: Bar) -> Percent {
 // lands, or the bar that it lands on may sound like the one that was due. Either is nearly enough.
 pub fn smoothness(tune: Tune, join: Join) -> Percent {
   require join.from + 1 < tune.bars.size and join.to < tune.bars.size
+
+  // A jump between two copies of a phrase scores well, wherever they are in the tune.
+  spec lands_on_copy = tune.bars[join.to] == tune.bars[join.from + 1]
+  spec leaves_copy = join.to > 0 and tune.bars[join.from] == tune.bars[join.to - 1]
+  claim if lands_on_copy and (leaves_copy or join.to == 0) { result >= 90 }
+  claim if lands_on_copy or leaves_copy { result >= 65 }
 
   landing = likeness(tune.bars[join.from + 1], tune.bars[join.to])
 

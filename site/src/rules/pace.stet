@@ -1,5 +1,6 @@
 // How fast a version may be played, and how near to the announcer it has to finish.
 import json { Json }
+import ./promises { fills }
 import ./timeline { Time }
 
 // The music always leaves this long, in tenths of a second, for the announcer to draw breath.
@@ -30,20 +31,13 @@ pub fn Pace.slowest(self) -> Tempo { @bpm * (100 - @leeway) }
 
 pub fn Pace.fastest(self) -> Tempo { @bpm * (100 + @leeway) }
 
-// Whether `count` bars at this tempo fill a gap. It's multiplied out, so that nothing is rounded.
-pub spec fn fills(pace: Pace, gap: Int, count: Int, tempo: Int) -> Bool {
-  (tempo - pace.bpm * 100).abs() <= pace.bpm * pace.leeway
-    and count * bar_time <= (gap - breath) * tempo
-    and count * bar_time >= (gap - pace.silence) * tempo
-}
-
 // The tempo nearest to the written one at which `count` bars fill the gap.
 pub fn Pace.tempo_for(self, gap: Time, count: Size) -> Tempo? {
   require 1 <= count <= @most_bars(gap)
   claim if result is some(tempo) { fills(self, gap, count, tempo) }
   claim every other: Tempo {
     if fills(self, gap, count, other) {
-      result is some(tempo) and (tempo - @written()).abs() <= (other - @written()).abs()
+      result is some(tempo) and (tempo - @bpm * 100).abs() <= (other - @bpm * 100).abs()
     }
   }
 

@@ -1,9 +1,12 @@
 // The page's rules, said about a whole show and in the brief's own words. None of this runs.
-import ./joins { may_follow }
-import ./pace { fills }
+//
+// These borrow no function or constant from the search, or a slip there would move the promise
+// along with it. The one exception is `smoothness`, which is what a join's score means.
+import ./likeness { Percent, smoothness }
+import ./pace { Pace }
 import ./show { Show }
 import ./timeline { Span, Time }
-import ./tune { Join, Tune }
+import ./tune { BarIndex, Join, Tune }
 import ./version { Version }
 
 pub spec fn uses_whole_bars(tune: Tune, version: Version) -> Bool {
@@ -42,6 +45,29 @@ pub spec fn ends_by(start: Int, version: Version, time: Int) -> Bool {
   version.bars.size * 4 * 600 * 100 <= (time - start) * version.tempo
 }
 
+// Any bar before the ending may jump to any bar up to the ending's first, however far away that is,
+// and even to itself, if that's smooth enough.
+pub spec fn is_smooth_jump(tune: Tune, threshold: Percent, join: Join) -> Bool {
+  join.from < tune.ending
+    and join.to <= tune.ending
+    and join.to != join.from + 1
+    and smoothness(tune, join) >= threshold
+}
+
+pub spec fn may_follow(tune: Tune, threshold: Percent, from: BarIndex, to: BarIndex) -> Bool {
+  join = Join { from, to }
+  (to == from + 1 and to < tune.bars.size)
+    or (is_smooth_jump(tune, threshold, join) and not tune.forbidden.has(join))
+}
+
+// Whether `count` bars, at a tempo within the leeway, leave between a fifth of a second and the
+// longest silence at the end of a gap. It's multiplied out, so that nothing is rounded.
+pub spec fn fills(pace: Pace, gap: Int, count: Int, tempo: Int) -> Bool {
+  (tempo - pace.bpm * 100).abs() <= pace.bpm * pace.leeway
+    and count * 4 * 600 * 100 <= (gap - 2) * tempo
+    and count * 4 * 600 * 100 >= (gap - pace.silence) * tempo
+}
+
 // All that it takes for a version to be good enough for a gap.
 pub spec fn is_acceptable(show: Show, gap: Span, version: Version) -> Bool {
   (tune, bars) = (show.tune, version.bars)
@@ -49,7 +75,7 @@ pub spec fn is_acceptable(show: Show, gap: Span, version: Version) -> Bool {
     and bars[0] == (if bars.size == tune.bars.size - tune.ending { tune.ending } else { 0 })
     and bars[bars.size - 1] == tune.bars.size - 1
     and every i in 1..bars.size { may_follow(tune, show.threshold, bars[i - 1], bars[i]) }
-    and fills(show.pace, gap.length(), bars.size, version.tempo)
+    and fills(show.pace, gap.end - gap.start, bars.size, version.tempo)
 }
 
 pub spec fn keeps_promises(show: Show, gap: Span, version: Version) -> Bool {

@@ -1,5 +1,6 @@
 // Finds the cheapest way to reach a tune's last bar in exactly so many moves. It works backward
 // from that bar, and keeps a row of answers for each number of moves.
+import ./timeline { max_length }
 import ./tune { BarIndex, max_bars }
 
 pub data Move { from: BarIndex, to: BarIndex, cost: u16 }
@@ -34,13 +35,28 @@ spec fn follows(moves: [Move], row: Row, shorter: Row) -> Bool {
   } and every move in moves { shorter[move.to] is none or row[move.from] is not none }
 }
 
+spec fn costs_at_most(row: Row, most: Int) -> Bool {
+  every found in row {
+    if found is some(leg) { 0 <= leg.cost <= most }
+  }
+}
+
 pub fn Routes.new(take moves: List<Move>, goal: BarIndex, most_bars: Size) -> Routes {
+  // A bar lasts more than a tenth of a second, so no show has room for more.
+  require most_bars <= max_length
   claim result.moves == moves and result.goal == goal and result.most_bars() >= most_bars
+  claim never panics
 
   var first: Row = List.filled(max_bars, none)
   first[goal] = Leg { next: goal, cost: 0 }
   var rows: List<Row> = [first]
-  while rows.size < most_bars { rows.push(longer_row(moves, rows[rows.size - 1])) }
+  while rows.size < most_bars {
+    // No cost can overflow, since each move adds at most a u16.
+    invariant costs_at_most(rows[rows.size - 1], rows.size * 65_535)
+
+    rows.push(longer_row(moves, rows[rows.size - 1]))
+  }
+
   Routes { moves, goal, rows }
 }
 
@@ -71,6 +87,7 @@ pub fn Routes.cost(self, start: BarIndex, count: Size) -> Int? {
 pub fn Routes.cheapest(self, start: BarIndex, count: Size) -> List<BarIndex> {
   require 1 <= count <= @most_bars() and @cost(start, count) is not none
   claim result.size == count and result[0] == start and is_route(@moves, @goal, result)
+  claim never panics
 
   var bars: List<BarIndex> = [start]
   while bars.size < count {

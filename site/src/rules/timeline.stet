@@ -37,10 +37,19 @@ pub fn Timeline.new(length: Time) -> Timeline {
 // may be empty.
 pub fn Timeline.gap(self, index: Size) -> Span {
   require index <= @breaks.size
+  claim never panics
   claim result.end <= @length
   claim every talk in @breaks { talk.end <= result.start or result.end <= talk.start }
   claim result.start == 0 or @breaks.any(talk => talk.end == result.start)
   claim result.end == @length or @breaks.any(talk => talk.start == result.end)
+
+  // The rules are stated through this function, so these say which gap it is, and none is skipped.
+  claim if index == 0 { result.start == 0 } else { result.start == @breaks[index - 1].end }
+  claim if @breaks.get(index) is some(talk) {
+    result.end == talk.start
+  } else {
+    result.end == @length
+  }
 
   Span {
     start: if index == 0 { 0 } else { @breaks[index - 1].end },
