@@ -1,6 +1,6 @@
 // What the players do in one bar. It depends on that bar alone, so a splice can't upset them.
 import json { Json }
-import ../rules/bar { Bar, Chord, steps_per_bar }
+import ../rules/bar { Bar, Chord, Note, steps_per_bar }
 
 // Six to a beat, so that a beat can be split evenly or with a swing.
 pub const ticks_per_bar = 24
@@ -21,6 +21,12 @@ pub data Hit { instrument: Instrument, pitch: Int = 0, tick: Int, ticks: Int, le
 
 // In the tune's last bar, the band stops keeping time and holds the chord.
 pub fn Band.play(self, bar: Bar, is_last: Bool) -> List<Hit> {
+  claim every note in bar.notes { result.any(hit => sounds_note(self, hit, note)) }
+
+  // Even a bar of rests is heard, since the bass begins it.
+  claim result.any(hit => sounds_root(hit, bar.chord))
+  claim never panics
+
   backing = match self {
     _ if is_last => @last_chord(bar.chord)
     :swing => swing_backing(bar.chord)
@@ -29,6 +35,19 @@ pub fn Band.play(self, bar: Bar, is_last: Bool) -> List<Hit> {
   }
 
   @melody(bar) + backing
+}
+
+// The lead plays the note aloud, on its step or swung a tick after it, and holds it to its end.
+pub spec fn sounds_note(band: Band, hit: Hit, note: Note) -> Bool {
+  hit.instrument == band.lead
+    and hit.pitch == note.pitch
+    and 0 <= hit.tick - note.first * 3 <= note.first % 2
+    and hit.tick + hit.ticks >= (note.last + 1) * 3
+    and hit.level >= 0.1
+}
+
+pub spec fn sounds_root(hit: Hit, chord: Chord) -> Bool {
+  hit.instrument == :bass and hit.pitch % 12 == chord.root and hit.tick == 0 and hit.level >= 0.1
 }
 
 pub fn Band.melody(self, bar: Bar) -> List<Hit> {
@@ -43,6 +62,8 @@ pub fn Band.melody(self, bar: Bar) -> List<Hit> {
 fn Band.tick_of(self, step: Int) -> Int { step / 2 * 6 + step % 2 * @offbeat }
 
 fn Band.last_chord(self, chord: Chord) -> List<Hit> {
+  claim result.any(hit => sounds_root(hit, chord))
+
   var hits = strum(if self == :swing { :piano } else { :strings }, chord, 0, ticks_per_bar, 0.08)
   hits.push(bass_note(chord.root, 0, ticks_per_bar))
   if self != :music_box {
@@ -55,6 +76,8 @@ fn Band.last_chord(self, chord: Chord) -> List<Hit> {
 
 // The bass walks, the piano plays a Charleston, and the drummer uses brushes.
 fn swing_backing(chord: Chord) -> List<Hit> {
+  claim result.any(hit => sounds_root(hit, chord))
+
   [root, third, fifth, _] = chord.voicing()
   var hits = strum(:piano, chord, 0, 7, 0.06) + strum(:piano, chord, 10, 5, 0.05)
   for beat, tone in [root, third, fifth, third] { hits.push(bass_note(tone, beat * 6, 6)) }
@@ -62,6 +85,8 @@ fn swing_backing(chord: Chord) -> List<Hit> {
 }
 
 fn music_box_backing(chord: Chord) -> List<Hit> {
+  claim result.any(hit => sounds_root(hit, chord))
+
   voices = close_voicing(chord)
   var hits = strum(:strings, chord, 0, ticks_per_bar + 2, 0.03)
   for step in 0..steps_per_bar {
@@ -73,6 +98,8 @@ fn music_box_backing(chord: Chord) -> List<Hit> {
 }
 
 fn newsroom_backing(chord: Chord) -> List<Hit> {
+  claim result.any(hit => sounds_root(hit, chord))
+
   var hits = strum(:strings, chord, 0, ticks_per_bar + 1, 0.045)
   for step in 0..steps_per_bar { hits.push(bass_note(chord.root, step * 3, 3)) }
   hits

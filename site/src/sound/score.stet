@@ -2,10 +2,11 @@
 import ../rules/arrangement { Arrangement }
 import ../rules/pace { Tempo }
 import ../rules/show { Show }
-import ../rules/timeline { Break, Time, Timeline }
+import ../rules/timeline { Break, Time }
 import ../rules/tune { BarIndex, Join }
 import ../rules/version { Version }
 import ./band { Hit, Instrument, ticks_per_bar }
+import ./hearing
 import ./mumble { Syllable }
 
 pub const ms_per_tenth = 100
@@ -37,7 +38,23 @@ pub fn place_in_show(arranged: Arrangement, ms: Int) -> Place? {
 }
 
 pub fn whole_show(arranged: Arrangement) -> List<Sound> {
-  claim every sound in result { is_in_turn(arranged.show.timeline, sound) }
+  claim every sound in result { hearing.is_in_turn(arranged.show.timeline, sound) }
+
+  // The band plays each gap's version, all of it, and nothing else.
+  claim every index in 0..arranged.versions.size { hearing.has_gap(result, arranged, index) }
+  claim every sound in result {
+    sound.source is :speech(_)
+      or any index in 0..arranged.versions.size { hearing.is_from_gap(sound, arranged, index) }
+  }
+
+  // No gap that's fitted is silent, or loses its ending.
+  claim every index in 0..arranged.versions.size {
+    hearing.is_gap_heard(result, arranged, index)
+  } by {
+    hearing.gap_is_heard(result, arranged, index)
+  }
+
+  claim never panics
 
   var sounds = List<Sound>()
   for index in 0..arranged.versions.size { sounds.append(gap_music(arranged, index)) }
@@ -45,29 +62,19 @@ pub fn whole_show(arranged: Arrangement) -> List<Sound> {
   sounds
 }
 
-// The announcer speaks only in a break. The band is silent in all of them, and for 200 ms before.
-pub spec fn is_in_turn(timeline: Timeline, sound: Sound) -> Bool {
-  match sound.source {
-    :speech(_) => timeline.breaks.any(talk => is_within(sound, talk.start * 100, talk.end * 100))
-    :note(_, _, _) => every talk in timeline.breaks {
-      sound.end <= talk.start * 100 - 200 or talk.end * 100 <= sound.start
-    }
-  }
-}
-
-spec fn is_within(sound: Sound, start: Int, end: Int) -> Bool {
-  start <= sound.start and sound.end <= end
-}
-
 fn gap_music(arranged: Arrangement, index: Size) -> List<Sound> {
   require index < arranged.versions.size
-  claim every sound in result { is_in_turn(arranged.show.timeline, sound) }
+  claim every sound in result { hearing.is_in_turn(arranged.show.timeline, sound) }
+  claim hearing.has_gap(result, arranged, index)
+  claim every sound in result { hearing.is_from_gap(sound, arranged, index) }
 
   version = arranged.versions[index] else return []
   music(arranged.show, version, arranged.gap(index).start)
 }
 
 pub fn music(show: Show, version: Version, start: Time) -> List<Sound> {
+  claim hearing.has_version(result, show, start, version)
+  claim every sound in result { hearing.is_from_version(sound, show, start, version) }
   claim every sound in result {
     sound.source is :note(_, _, _)
       and start * 100 <= sound.start
@@ -92,7 +99,7 @@ pub fn music(show: Show, version: Version, start: Time) -> List<Sound> {
 
 fn speech(talk: Break) -> List<Sound> {
   claim every sound in result {
-    sound.source is :speech(_) and is_within(sound, talk.start * 100, talk.end * 100)
+    sound.source is :speech(_) and hearing.is_within(sound, talk.start * 100, talk.end * 100)
   }
 
   // The announcer finishes a little early, so as not to tread on the first note.

@@ -34,3 +34,30 @@ test "the bass walks until the tune's last bar, and then holds one note to its e
   expect bass.map(sound => (sound.start, sound.end))
     == [(9_000, 9_500), (9_500, 10_000), (10_000, 12_000)]
 }
+
+// The proofs say which notes are there. They don't count them, or say that the announcer speaks.
+test "in the longest show, each gap's notes are played once, and each break is spoken" {
+  // Every 3.5 s has the ending alone, and then a break of a second.
+  breaks = List.filled_by(257, i => (Time(i * 35 + 25), Time(i * 35 + 35)))
+  sounds = whole_show(Arrangement(phrase_show(8_995, breaks)))
+  starts = List.filled_by(257, i => i * 3_500)
+  expect melody(sounds) == starts.flat_map(at => [(at, 84), (at + 500, 84), (at + 1_000, 84)])
+  speech = sounds.filter(sound => sound.source is :speech(_))
+  expect starts.all(at => speech.count(sound => sound.start == at + 2_500) == 1)
+}
+
+test "the bar that's said to be sounding is the one that the band is playing" {
+  // The gaps are hurried, flagged, slowed and as written. This band's bass stays on the root.
+  show = Show { ..phrase_show(500, [(80, 100), (205, 215), (430, 475)]), band: :music_box }
+  arranged = Arrangement(show)
+  sounds = whole_show(arranged)
+  for ms in 1..50_000 by 50 {
+    roots = sounds.filter_map(sound => match sound.source {
+      :note(:bass, pitch, _) if sound.start <= ms < sound.end => some(pitch % 12)
+      else => none
+    })
+
+    place = place_in_show(arranged, ms)
+    expect roots.first() == place.map(found => Int(show.tune.bars[found.bar].chord.root))
+  }
+}
