@@ -20,6 +20,9 @@ pub data Drag { grip: Grip, from: Time, to: Time? = none }
 pub data Stroke { bar: BarIndex, pitch: Pitch, from: Step, to: Step? = none }
 
 pub fn Gesture.apply(self, edit show: Show) {
+  claim show.tune.forbidden == old show.tune.forbidden and show.tune.ending == old show.tune.ending
+  claim show.pace == old show.pace and show.threshold == old show.threshold
+
   match self {
     :drag(drag) => drag.apply(edit show.timeline)
     :stroke(stroke) => show.tune.set_bar(stroke.bar, stroke.drawn_on(show.tune.bars[stroke.bar]))

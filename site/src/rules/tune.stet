@@ -35,12 +35,15 @@ pub fn Tune.new(take bars: List<Bar>, ending: BarIndex) -> Tune {
 
 pub fn Tune.set_bar(edit self, index: BarIndex, take bar: Bar) {
   require index < @bars.size
+  claim @bars == (old @bars).with_item_at(index, bar)
+  claim @ending == old @ending and @forbidden == old @forbidden
 
   @bars[index] = bar
 }
 
 pub fn Tune.mark_ending(edit self, index: BarIndex) {
   require index < @bars.size
+  claim @ending == index and @bars == old @bars and @forbidden == old @forbidden
 
   @ending = index
 }
@@ -49,12 +52,15 @@ pub fn Tune.forbid(edit self, join: Join) {
   require join.from < @bars.size and join.to < @bars.size
   claim @forbidden.has(join)
   claim every other in old @forbidden { @forbidden.has(other) }
+  claim every other in @forbidden { other == join or (old @forbidden).has(other) }
+  claim @bars == old @bars and @ending == old @ending
 
   if not @forbidden.has(join) { @forbidden.push(join) }
 }
 
 pub fn Tune.allow(edit self, join: Join) {
   claim @forbidden == (old @forbidden).filter(other => other != join)
+  claim @bars == old @bars and @ending == old @ending
 
   @forbidden.retain(other => other != join)
 }
@@ -63,10 +69,19 @@ pub fn Tune.allow(edit self, join: Join) {
 pub fn Tune.insert(edit self, index: BarIndex, take bar: Bar) {
   require index <= @bars.size < max_bars
   claim every i, kept in old @bars { @bars[after_insert(i, index)] == kept }
+  claim @bars.size == old @bars.size + 1 and @bars[index] == bar
   claim @ending == after_insert(old @ending, index)
   claim every join in old @forbidden {
     @forbidden.any(
       moved => moved.from == after_insert(join.from, index)
+        and moved.to == after_insert(join.to, index)
+    )
+  }
+
+  // No other join is forbidden, which could flag a gap for no reason.
+  claim every moved in @forbidden {
+    (old @forbidden).any(
+      join => moved.from == after_insert(join.from, index)
         and moved.to == after_insert(join.to, index)
     )
   }
@@ -84,7 +99,9 @@ pub fn Tune.insert(edit self, index: BarIndex, take bar: Bar) {
 pub fn Tune.remove(edit self, index: BarIndex) {
   require index < @bars.size and @bars.size > 1
   claim every i, kept in old @bars { i == index or @bars[after_remove(i, index)] == kept }
+  claim @bars.size == old @bars.size - 1
   claim old @ending == index or @ending == after_remove(old @ending, index)
+  claim if old @ending == index { @ending == min(index, @bars.size - 1) }
   claim every join in old @forbidden {
     join.from == index
       or join.to == index
@@ -92,6 +109,15 @@ pub fn Tune.remove(edit self, index: BarIndex) {
         moved => moved.from == after_remove(join.from, index)
           and moved.to == after_remove(join.to, index)
       )
+  }
+
+  claim every moved in @forbidden {
+    (old @forbidden).any(
+      join => join.from != index
+        and join.to != index
+        and moved.from == after_remove(join.from, index)
+        and moved.to == after_remove(join.to, index)
+    )
   }
 
   kept = @forbidden.filter(join => join.from != index and join.to != index)
