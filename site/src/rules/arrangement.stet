@@ -1,13 +1,11 @@
 // A show, with the music for each of its gaps. Whatever the page draws or plays comes from here.
 import ./fitter { Fitter }
+import ./pace { bar_time }
 import ./promises { acceptable_keeps_promises, is_acceptable, keeps_promises }
 import ./show { Show }
 import ./timeline { Span, Time, max_length }
 import ./tune { Join }
 import ./version { Version }
-
-// How much longer a gap is tried, when looking for a length that would fit.
-const lookahead = 800
 
 // `versions` has an item for each gap, which is none if that gap can't be fitted.
 pub type Arrangement {
@@ -33,9 +31,15 @@ pub fn Arrangement.new(take show: Show) -> Arrangement {
   claim never panics
   claim terminates
 
-  fitter = Fitter(show, min(show.timeline.length + lookahead, max_length))
+  fitter = Fitter(show, min(show.timeline.length + lookahead(show), max_length))
   versions = List.filled_by(show.timeline.breaks.size + 1, index => fit_gap(show, fitter, index))
   Arrangement { show, versions, fitter }
+}
+
+// How much longer a gap is tried, when looking for a length that would fit. No repeat is longer
+// than the tune, so the next such length is never further off than the whole tune at its slowest.
+fn lookahead(show: Show) -> Int {
+  (show.tune.bars.size * bar_time).ceil_div(show.pace.slowest()) + show.pace.silence
 }
 
 fn fit_gap(show: Show, fitter: Fitter, index: Size) -> Version? {

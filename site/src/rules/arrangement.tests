@@ -47,3 +47,34 @@ test "a remedy makes its gap fit, and leaves the others as they were" (
     }
   }
 }
+
+test "a short show is offered the length of a long, slow tune" {
+  // It's all ending, so only the whole tune will do. As written, that takes 153.6 s.
+  tune = sketch.tune(List.filled(32, "C"), 0)
+  pace = Pace { bpm: 50, leeway: 4 }
+  arranged = Arrangement(Show { tune, pace, timeline: Timeline(100) })
+
+  // At its fastest it takes 147.7 s, and then there's a breath.
+  expect arranged.remedies(0) == [1_479]
+}
+
+// The remedies are found with a fitter that looks only so far. This one looks much further.
+test "the remedies are the nearest lengths that fit" (
+  pace: Pace,
+  length: Seconds,
+  forbidden: List<(SmallBar, SmallBar)>,
+  has_joins: Bool,
+) {
+  show = Show {
+    ..show_with(pace, [], forbidden),
+    timeline: Timeline(length * 10 + 10),
+    threshold: if has_joins { 0 } else { 100 },
+  }
+
+  fitter = Fitter(show, 1_500)
+  fitting =
+    List.filled_by(1_501, other => Time(other)).filter(other => fitter.fit(other) is not none)
+  shorter = fitting.last_where(other => other < show.timeline.length)
+  longer = fitting.first_where(other => other > show.timeline.length)
+  expect Arrangement(show).remedies(0) == [shorter, longer].filter_map(other => other)
+}
