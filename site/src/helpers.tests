@@ -5,6 +5,8 @@ import ./rules/pace { Pace }
 import ./rules/show { Show }
 import ./rules/sketch
 import ./rules/timeline { Span, Time, Timeline }
+import ./sound/score { Sound }
+import ./sound/synth
 import ./state/speaker { Speaker }
 
 // It plays in step with the test's clock.
@@ -31,6 +33,35 @@ pub fn phrase_show(length: Time, breaks: [(Time, Time)]) -> Show {
   var timeline = Timeline(length)
   for gap, (start, end) in breaks { _ = timeline.lay(gap, Span { start, end }) }
   Show { tune, pace: Pace { bpm: 120 }, timeline, threshold: 90 }
+}
+
+// Seven gaps, which have bars 1, 4, 5 and 6, the ending, nothing, a flag, the ending twice more, and
+// 1, 4, 5 and 6 hurried.
+pub fn crowded_show() -> Show {
+  phrase_show(305, [(85, 95), (120, 130), (130, 140), (145, 155), (180, 190), (215, 225)])
+}
+
+// The samples of a stretch of a score, made the plain way. It's the mixer's model.
+pub fn plain_mix(sounds: [Sound], from_ms: Int, to_ms: Int) -> List<F64> {
+  var sums = List.filled((to_ms - from_ms) * 32, 0.0)
+  for sound in sounds {
+    for i, sample in synth.render(sound) {
+      at = (sound.start - from_ms) * 32 + i
+      if 0 <= at < sums.size { sums[at] += sample }
+    }
+  }
+
+  sums.map(sum => (sum * 0.7).tanh())
+}
+
+// They may differ by an F32's rounding, and by the order in which the sounds were added.
+pub fn is_same_sound(samples: [F32], model: [F64]) -> Bool {
+  if samples.size != model.size { return false }
+  for i, sample in samples {
+    if not ((F64(sample) - model[i]).abs() < 0.000_001) { return false }
+  }
+
+  true
 }
 
 pub fn open_show(show: Show) -> BrowserTab {

@@ -15,6 +15,9 @@ pub fn Mixer.new(sounds: [Sound], from: Int = 0) -> Mixer {
 
 // The samples for the next so many milliseconds, each between -1 and 1.
 pub fn Mixer.next_block(edit self, ms: Int) -> List<F32> {
+  // The samples keep time with the score, so nothing drifts into a break.
+  claim result.size == ms * samples_per_ms and @position == old @position + ms
+
   while @waiting.last() is some(sound) and sound.start < @position + ms {
     @add(copy sound)
     _ = @waiting.pop()

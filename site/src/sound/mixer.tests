@@ -1,7 +1,8 @@
-import ../helpers { phrase_show }
+import ../helpers { is_same_sound, phrase_show, plain_mix }
 import ../rules/arrangement { Arrangement }
 import ./band { Band, Instrument }
-import ./score
+import ./mumble { Syllable, Vowel }
+import ./score { Source }
 
 fn peak(samples: [F32], from_ms: Int, to_ms: Int) -> F32 {
   samples[from_ms * 32..to_ms * 32].map(sample => sample.abs()).max() else panic("no samples")
@@ -51,4 +52,53 @@ test "no instrument starts or stops with a click" {
   samples = synth.render(Sound { start: 0, end: 200, source: :note(each(Instrument.all), 60, 0.3) })
   expect samples[0] == 0.0 and samples[samples.size - 1] == 0.0
   expect samples.any(sample => sample.abs() > 0.1)
+}
+
+type Ms = Int where 0 <= it <= 30
+
+test "it agrees with a plain sum, in blocks of any size, anywhere in the longest show" (
+  notes: [(Ms, Ms, Instrument); 6],
+  from: Ms,
+  blocks: [Ms; 4],
+  is_late: Bool,
+) {
+  offset = if is_late { 899_800 } else { 0 }
+  sounds = notes.map(((start, length, instrument)) => Sound {
+    start: offset + start,
+    end: offset + start + length,
+    source: :note(instrument, 69, 0.3),
+  })
+
+  var mixer = Mixer(sounds, from: offset + from), samples = List<F32>()
+  for ms in blocks { samples.append(mixer.next_block(ms)) }
+  expect is_same_sound(samples, plain_mix(sounds, offset + from, offset + from + blocks.sum()))
+}
+
+test "no sound is dropped from a long score, or from a thick chord" {
+  note = Source.note(:bell, 69, 0.3)
+  run = List.filled_by(2_000, i => Sound { start: i * 2, end: i * 2 + 3, source: note })
+  chord = List.filled_by(100, i => Sound {
+    start: 0,
+    end: 5_000 - i * 50,
+    source: :note(:bass, 40, 0.01),
+  })
+
+  var mixer = Mixer(run + chord), samples = List<F32>()
+  for _ in 0..25 { samples.append(mixer.next_block(200)) }
+  expect is_same_sound(samples, plain_mix(run + chord, 0, 5_000))
+}
+
+test "each instrument is heard at every pitch, and so is each vowel" {
+  for instrument in Instrument.all {
+    for pitch in 40..=84 {
+      sound = Sound { start: 0, end: 140, source: :note(instrument, pitch, 0.3) }
+      expect peak(Mixer([sound]).next_block(140), 0, 140) > 0.05
+    }
+  }
+
+  for vowel in Vowel.all {
+    syllable = Syllable { vowel, has_hiss: false, from: 150.0, to: 105.0 }
+    sound = Sound { start: 0, end: 140, source: :speech(syllable) }
+    expect peak(Mixer([sound]).next_block(140), 0, 140) > 0.05
+  }
 }

@@ -1,5 +1,8 @@
 import test_tabs { becomes_true, css }
-import ../helpers { bars_in, open_phrase_show, start_from }
+import ../helpers {
+  bars_in, crowded_show, open_phrase_show, open_show, phrase_show, plain_mix, start_from,
+}
+import ../rules/arrangement { Arrangement }
 
 with test_tabs
 
@@ -18,6 +21,38 @@ test "the recording has the band, then silence, then the announcer, and warns of
   expect is_silent(bytes, 2_000, 2_500) and not is_silent(bytes, 2_500, 2_600)
   expect is_silent(bytes, 4_000, 4_500)
   expect tab.is_visible("The recording is silent in 1 gap that didn’t fit.")
+}
+
+// Whether the file has the show's score, to within a step of its 16-bit samples.
+fn is_recording_of(wav_file: [u8], show: Show) -> Bool {
+  model = plain_mix(score.whole_show(Arrangement(show)), 0, show.timeline.length * 100)
+  if wav_file.size != 44 + model.size * 2 { return false }
+  for i, wanted in model {
+    sample = i16.wrap(wav_file.le16(44 + i * 2) else return false)
+    if not ((F64(sample) - wanted * 32_767.0).abs() < 1.0) { return false }
+  }
+
+  true
+}
+
+test "the recording has every gap and every break of a crowded show" {
+  set_time_limit(120s)
+  tab = open_show(crowded_show())
+  tab.click("Download WAV")
+  expect becomes_true(5s, () => tab.downloads().size == 1)
+  expect is_recording_of(tab.downloads()[0].body, crowded_show())
+}
+
+test "a recording is of the show as it was when it began, and the next has the change" {
+  set_time_limit(120s)
+  tab = open_phrase_show(85, [])
+  tab.click("Download WAV")
+  tab.click("Forbid 1 → 4")
+  expect tab.downloads().is_empty() and becomes_true(5s, () => tab.downloads().size == 1)
+  expect is_recording_of(tab.downloads()[0].body, phrase_show(85, []))
+  tab.click("Download WAV")
+  expect becomes_true(5s, () => tab.downloads().size == 2)
+  expect is_silent(tab.downloads()[1].body, 0, 8_500)
 }
 
 test "a show is saved to a file and opened again, with its forbidden joins" {
