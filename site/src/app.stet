@@ -19,6 +19,10 @@ import ./views/tune_map { TuneMap }
 
 with Speaker = WebAudio {}
 
+// `play` stops at any change to the show. Music that went around it could play on into a join that
+// has been forbidden. package.stet keeps any other file from going around the speaker.
+claim never uses Speaker.queue except [player.play, player.sound_note]
+
 type Command = play | undo | redo | cancel
 
 const commands: List<shortcuts.Command<Command>> = [

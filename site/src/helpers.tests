@@ -35,8 +35,8 @@ pub fn phrase_show(length: Time, breaks: [(Time, Time)]) -> Show {
   Show { tune, pace: Pace { bpm: 120 }, timeline, threshold: 90 }
 }
 
-// Seven gaps, which have bars 1, 4, 5 and 6, the ending, nothing, a flag, the ending twice more, and
-// 1, 4, 5 and 6 hurried.
+// Seven gaps, which have bars 1, 4, 5 and 6, the ending, nothing, a flag, the ending twice more,
+// and 1, 4, 5 and 6 hurried.
 pub fn crowded_show() -> Show {
   phrase_show(305, [(85, 95), (120, 130), (130, 140), (145, 155), (180, 190), (215, 225)])
 }

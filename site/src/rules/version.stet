@@ -41,6 +41,11 @@ pub fn Version.length(self) -> Int { (@bars.size * bar_time + @tempo / 2) / @tem
 // A join with a bar more on each side of it, where the tune has them, so that it's heard in
 // context.
 pub fn around(tune: Tune, join: Join, tempo: Tempo) -> Version {
+  require join.from < tune.bars.size and join.to < tune.bars.size
+  spec landing = if join.from == 0 { 1 } else { 2 }
+  claim result.bars.get(landing - 1) == join.from and result.bars.get(landing) == join.to
+  claim every bar in result.bars { bar < tune.bars.size }
+
   before = run(max(join.from - 1, 0), join.from)
   after = run(join.to, min(join.to + 1, tune.bars.size - 1))
   Version { bars: before + after, tempo }

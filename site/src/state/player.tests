@@ -1,7 +1,11 @@
-import test_tabs { BrowserTab, css }
-import ../helpers { FakeSpeaker, listen, open_phrase_show, phrase_show }
+import test_tabs { BrowserTab, css, open_tab }
+import ../helpers {
+  FakeSpeaker, crowded_show, is_same_sound, listen, open_phrase_show, open_show, phrase_show,
+  plain_mix,
+}
 import ../rules/arrangement { Arrangement }
 import ../rules/show { Show }
+import ../rules/version { Version }
 
 with test_tabs, Speaker = FakeSpeaker {}
 
@@ -58,6 +62,64 @@ test "forbidding a join stops the show before it's reached" {
   expect tab.is_visible("Play the show") and Speaker.stop.calls.size == 1
 }
 
+type Change = forbid | melody | chord | ending | tempo | roughest | band | nudge | undo | other_tab
+
+fn make_change(tab: BrowserTab, change: Change) {
+  match change {
+    :forbid => tab.click("Forbid 1 → 4")
+    :melody => tab.click("Clear")
+    :chord => tab.type("Chord of bar 1", "A")
+    :ending => tab.click("Start the ending here")
+    :tempo => tab.type("Tempo", "121")
+    :roughest => tab.type("Roughest join", "100")
+    :band => tab.type("Band", "Music box")
+    :nudge => tab.press_in("Break 1", "left")
+    :undo => tab.click("Undo")
+    :other_tab => open_tab("/").click("Forbid 1 → 4")
+  }
+}
+
+test "any change stops the show or an audition, and nothing more is queued" {
+  set_time_limit(120s)
+  tab = open()
+
+  // This gives Undo something to do.
+  tab.type("Longest silence", "11")
+  tab.click(each("Play the show", "Hear 1 → 4"))
+  listen(50ms)
+  expect tab.count(css(".tile.sounding")) == 1 and Speaker.stop.calls.is_empty()
+  make_change(tab, each(Change.all))
+  listen(50ms)
+  expect tab.count(css(".tile.sounding")) == 0 and Speaker.stop.calls.size == 1
+  blocks = Speaker.queue.calls.size
+  listen(2s)
+  expect Speaker.queue.calls.size == blocks
+}
+
+test "after a join is forbidden, the speaker gets the version that does without it" {
+  set_time_limit(120s)
+  tab = open_phrase_show(165, [])
+  tab.click("Play the show")
+  tab.click("Forbid 3 → 2")
+  listen(50ms)
+  before = queued().size
+  tab.click("Back to the start")
+  tab.click("Play the show")
+  listen(17s)
+  version = Version { bars: [0, 1, 0, 1, 2, 3, 4, 5], tempo: 12_000 }
+  sounds = score.music(phrase_show(165, []), version, 0)
+  expect is_same_sound(queued()[before..], plain_mix(sounds, 0, 16_500))
+}
+
+test "the speaker gets every gap and every break of a crowded show" {
+  set_time_limit(120s)
+  tab = open_show(crowded_show())
+  tab.click("Play the show")
+  listen(31s)
+  sounds = score.whole_show(Arrangement(crowded_show()))
+  expect is_same_sound(queued(), plain_mix(sounds, 0, 30_500))
+}
+
 test "a browser that has no sound says so" {
   tab = open()
   Speaker.start.answer_next(false)
@@ -81,6 +143,17 @@ test "a join is auditioned with a bar more on each side, and the show keeps its 
   tab.click("Hear 3 → 2")
   expect bars_heard(tab, 5) == ["2", "3", "2", "3", ""]
   expect queued().size == 8 * 32_000 and tab.texts(css(".clock b")) == ["0:03.0"]
+}
+
+test "an audition plays the join itself, even if it's forbidden" {
+  set_time_limit(120s)
+  tab = open()
+  tab.click("Forbid 1 → 4")
+  tab.fire_event(css(".arc.forbidden"), "click")
+  tab.click("Hear 1 → 4")
+  listen(7s)
+  sounds = score.music(phrase_show(125, []), Version { bars: [0, 3, 4], tempo: 12_000 }, 0)
+  expect is_same_sound(queued(), plain_mix(sounds, 0, 6_000))
 }
 
 test "an audition takes over from the show, and a second press stops it" {
