@@ -1,3 +1,4 @@
+import ../helpers { phrase_show }
 import ./pace { Pace }
 import ./sketch
 import ./timeline { Timeline }
@@ -24,6 +25,14 @@ test "each gap gets a version, is flagged, or is empty" {
   expect arranged.versions.map(version => version?.bars.size else 0) == [0, 6, 0, 12]
   expect arranged.flagged() == [2]
   expect arranged.remedies(2) == [0, 41]
+}
+
+test "a join is listed for each gap that takes it, even after one that's flagged" {
+  // The gaps have 1, 4, 5, 6, then a flag, then 1, 2, 3, 2, 3, 4, 5, 6, and then the first again.
+  arranged = Arrangement(phrase_show(370, [(85, 95), (100, 110), (275, 285)]))
+  gaps = arranged.gaps_by_join()
+  expect gaps.size == 2 and gaps.get(Join { from: 0, to: 3 }) == [0, 3]
+  expect gaps.get(Join { from: 2, to: 1 }) == [2]
 }
 
 test "a remedy makes its gap fit, and leaves the others as they were" (

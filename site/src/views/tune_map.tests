@@ -1,5 +1,7 @@
 import test_tabs { BrowserTab, css }
-import ../helpers { bars_in, open_phrase_show }
+import ../helpers { bars_in, open_phrase_show, open_show, phrase_show }
+import ../rules/show { Show }
+import ../rules/sketch
 
 with test_tabs
 
@@ -27,6 +29,13 @@ test "the arcs show which joins are used, here or elsewhere, and which are forbi
   tab.click("Forbid 3 → 2")
   expect standings(tab) == ["arc elsewhere", "arc here", "arc forbidden"]
   expect bars_in(tab, 2) == "1 2 1 2 3 4 5 6"
+}
+
+test "every join of the longest tune has an arc" {
+  // Each of 31 bars may jump to any of the 32, other than the next.
+  tab = open_show(Show { ..phrase_show(125, []), tune: sketch.tune(List.filled(32, "C"), 31) })
+  expect tab.count(css(".arc")) == 31 * 31
+  expect ["1 → 32", "31 → 1", "31 → 31"].all(join => tab.count(arc(join)) == 1)
 }
 
 test "an arc is clicked to forbid its join, and to allow it again" {
