@@ -1,3 +1,6 @@
+import sim { Sim }
+import ./likeness { Percent, smoothness }
+import ./pace { Leeway, Silence }
 import ./sketch
 import ./timeline { Timeline }
 import ./tune { Join }
@@ -83,4 +86,74 @@ test "a jump may cross the whole of the longest tune, either way" {
   fitter = Fitter(Show { ..phrase_twice(), tune, pace: Pace { bpm: 120, leeway: 0 } }, 1_300)
   expect fitter.fit(45)?.bars == [0, 31]
   expect fitter.fit(1_265)?.bars == version.run(0, 30) + version.run(0, 31)
+}
+
+// A plain model of which version is best. It lists every run of bars that the rules allow, and
+// scores each as README.md says. It shares only `smoothness` with the search.
+fn every_run(show: Show, so_far: List<BarIndex>, count: Int) -> List<List<BarIndex>> {
+  (tune, from) = (show.tune, so_far[so_far.size - 1])
+  if so_far.size == count {
+    return if from == tune.bars.size - 1 { [so_far] } else { [] }
+  }
+
+  var runs = List<List<BarIndex>>()
+  for to in 0..tune.bars.size {
+    join = Join { from, to }
+    may_jump = from < tune.ending and to <= tune.ending and not tune.forbidden.has(join)
+    if to == from + 1 or (may_jump and smoothness(tune, join) >= show.threshold) {
+      runs.append(every_run(show, so_far + [BarIndex(to)], count))
+    }
+  }
+
+  runs
+}
+
+fn penalty(show: Show, version: Version) -> Int {
+  var points = (version.tempo - show.pace.bpm * 100).abs() * 5 / show.pace.bpm
+  for i in 1..version.bars.size {
+    join = Join { from: version.bars[i - 1], to: version.bars[i] }
+    if join.to != join.from + 1 { points += 12 + 100 - smoothness(show.tune, join) }
+  }
+
+  points
+}
+
+// Of the tempos that fit, this tries each from the written one outward.
+fn plain_tempo(pace: Pace, gap: Int, count: Int) -> Tempo? {
+  for change in 0..=pace.bpm * pace.leeway {
+    for tempo in [pace.bpm * 100 + change, pace.bpm * 100 - change] {
+      if (gap - pace.silence) * tempo <= count * 240_000 <= (gap - 2) * tempo { return tempo }
+    }
+  }
+
+  none
+}
+
+type Phrase = Int where 0 <= it < 4
+
+test "the version that's chosen is as good as any that there is" (
+  phrases: [Phrase; 5],
+  ending: Phrase,
+  forbidden: [(Phrase, Phrase); 2],
+  threshold: Percent,
+  leeway: Leeway,
+  silence: Silence,
+) {
+  lines = ["C C5 - E5 -", "C C5 - D5 -", "Am C5 - E5 -", "F# . . . . C5 - - -"]
+  var tune = sketch.tune(phrases.map(phrase => lines[phrase]), ending + 1)
+  for (from, to) in forbidden { tune.forbid(Join { from, to }) }
+  show = Show { ..phrase_twice(), tune, threshold, pace: Pace { bpm: 120, leeway, silence } }
+  gap = 10 + Sim.below(130)
+
+  // No more than seven bars fit in 14 s.
+  var penalties = List<Int>()
+  for count in 1..=7 {
+    tempo = plain_tempo(show.pace, gap, count) else continue
+    first = if count == 5 - tune.ending { tune.ending } else { 0 }
+    for bars in every_run(show, [first], count) {
+      penalties.push(penalty(show, Version { bars, tempo }))
+    }
+  }
+
+  expect Fitter(show, gap).fit(gap).map(version => penalty(show, version)) == penalties.min()
 }

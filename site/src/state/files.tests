@@ -74,3 +74,39 @@ test "a file that isn't a show is refused" {
   expect tab.is_visible("“list.txt” isn’t a show that was saved from this page.")
   expect bars_in(tab, 1) == "1 2 3 4 5 6"
 }
+
+// The proofs hold of any show that meets its types' rules, and a file is where one could come in
+// that doesn't.
+test "a file is refused if its show breaks a rule" {
+  tab = open_phrase_show(125, [])
+  saved = json.encode(phrase_show(200, [(85, 100), (125, 140)]))
+  (good, bad) = each(
+    (`"start":125`, `"start":99`),
+    (`"end":100`, `"end":94`),
+    (`"length":200`, `"length":139`),
+    (`"length":200`, `"length":9001`),
+    (`"ending":5`, `"ending":6`),
+    (`"forbidden":[]`, `"forbidden":[{"from":0,"to":6}]`),
+    (`"leeway":4`, `"leeway":11`),
+    (`"silence":10`, `"silence":2`),
+    (`"first":3,"last":3`, `"first":1,"last":3`),
+    (`"bars":[`, `"bars":[` + `{"chord":{},"notes":[]},`.repeat(27)),
+  )
+
+  tab.add_file("bad.json", "application/json", saved.replace(good, bad).bytes)
+  tab.type("Open", "bad.json")
+  expect tab.is_visible("“bad.json” isn’t a show that was saved from this page.")
+  expect tab.is_disabled("Undo")
+}
+
+test "a file may have 32 bars" {
+  tab = open_phrase_show(125, [])
+  more = `"bars":[` + `{"chord":{},"notes":[]},`.repeat(26)
+  tab.add_file(
+    "long.json",
+    "application/json",
+    json.encode(phrase_show(125, [])).replace(`"bars":[`, more).bytes,
+  )
+  tab.type("Open", "long.json")
+  expect tab.count(css(".tile")) == 32
+}

@@ -52,6 +52,24 @@ test "a forbidden join stays with its bars when one is added between them" {
   expect tab.attribute(css(".arc.forbidden"), "data-join") == "1 → 5"
 }
 
+test "a join stays forbidden through every other edit of the tune, and a reload" {
+  tab = open_phrase_show(85, [])
+  tab.click("Forbid 1 → 4")
+  tab.click("Bar 2")
+  edits = [
+    ("Copy", "1 → 4"), ("Clear", "1 → 4"), ("Paste", "1 → 4"), ("Delete bar", "1 → 3"),
+    ("Undo", "1 → 4"), ("Repeat these bars", "1 → 4"), ("Start the ending here", "1 → 4"),
+  ]
+
+  for (button, join) in edits {
+    tab.click(button)
+    expect tab.attribute(css(".arc.forbidden"), "data-join") == join
+  }
+
+  tab.reload()
+  expect tab.attribute(css(".arc.forbidden"), "data-join") == "1 → 4"
+}
+
 test "repeating the last phrase doesn't lengthen the ending" {
   tab = open_phrase_show(125, [])
   tab.click("Bar 6")

@@ -1,5 +1,6 @@
 import test_tabs { css }
-import ../helpers { bars_in, enter, open_phrase_show }
+import ../helpers { bars_in, enter, open_phrase_show, phrase_show, saved_show }
+import ../rules/pace { Pace }
 
 with test_tabs
 
@@ -35,4 +36,26 @@ test "the show can't end before its last break, or last over fifteen minutes" {
   expect tab.is_visible("The show can’t end before 0:17.5.")
   enter(tab, "Show length", "99:00")
   expect tab.is_visible("A show can last up to 15:00.") and tab.value("Show length") == "15:00.0"
+}
+
+test "each slider reaches just what a show may have, and is undone and redone" {
+  tab = open_phrase_show(125, [])
+  sliders = [
+    ("Tempo", "50", "200"),
+    ("Tempo leeway", "0", "10"),
+    ("Longest silence", "3", "30"),
+    ("Roughest join", "0", "100"),
+  ]
+
+  for (label, least, most) in sliders {
+    expect tab.attribute(label, "min") == least and tab.attribute(label, "max") == most
+    tab.type(label, most)
+  }
+
+  changed = saved_show(tab)
+  expect changed.pace == Pace { bpm: 200, leeway: 10, silence: 30 } and changed.threshold == 100
+  for _ in sliders { tab.click("Undo") }
+  expect saved_show(tab) == phrase_show(125, [])
+  for _ in sliders { tab.click("Redo") }
+  expect saved_show(tab) == changed
 }
