@@ -30,11 +30,12 @@ test "it sounds the same in blocks, or from partway through a note" {
   expect pieces == whole[130 * 32..]
 }
 
-test "A4 has 440 cycles in a second" {
+test "A4 has 440 cycles in a second, and the melody's other notes are in tune with it" {
+  (pitch, hertz) = each((69, 440), (60, 262), (66, 370), (84, 1_046))
   sound = Sound {
     start: 0,
     end: 1_000,
-    source: :note(each(Instrument.vibes, Instrument.bell), 69, 0.3),
+    source: :note(each(Instrument.vibes, Instrument.bell), pitch, 0.3),
   }
 
   samples = Mixer([sound]).next_block(1_000)
@@ -45,7 +46,7 @@ test "A4 has 440 cycles in a second" {
     if samples[i - 1] < 0.0 and samples[i] >= 0.0 { rises += 1 }
   }
 
-  expect 219 <= rises <= 221
+  expect (rises - hertz / 2).abs() <= 1
 }
 
 test "no instrument starts or stops with a click" {
