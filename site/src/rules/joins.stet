@@ -46,7 +46,9 @@ pub fn find(tune: Tune, threshold: Percent) -> List<ScoredJoin> {
 // again.
 pub fn known(tune: Tune, threshold: Percent) -> List<ScoredJoin> {
   claim every join: Join {
-    lists(result, join) == (is_smooth_jump(tune, threshold, join) or (is_smooth_jump(tune, 0, join) and tune.forbidden.has(join)))
+    lists(result, join)
+      == (is_smooth_jump(tune, threshold, join)
+        or (is_smooth_jump(tune, 0, join) and tune.forbidden.has(join)))
   }
 
   find(tune, 0).filter(found => found.smoothness >= threshold or tune.forbidden.has(found.join))
