@@ -1,4 +1,4 @@
-import test_tabs { becomes_true, css }
+import test_tabs { becomes_true, css, wait }
 import ../helpers {
   bars_in, crowded_show, open_phrase_show, open_show, phrase_show, plain_mix, start_from,
 }
@@ -43,16 +43,16 @@ test "the recording has every gap and every break of a crowded show" {
   expect is_recording_of(tab.downloads()[0].body, crowded_show())
 }
 
-test "a recording is of the show as it was when it began, and the next has the change" {
+test "a join that's forbidden during a recording is in no file" {
   set_time_limit(120s)
   tab = open_phrase_show(85, [])
   tab.click("Download WAV")
   tab.click("Forbid 1 → 4")
-  expect tab.downloads().is_empty() and becomes_true(5s, () => tab.downloads().size == 1)
-  expect is_recording_of(tab.downloads()[0].body, phrase_show(85, []))
+  wait(5s)
+  expect tab.downloads().size == 0
   tab.click("Download WAV")
-  expect becomes_true(5s, () => tab.downloads().size == 2)
-  expect is_silent(tab.downloads()[1].body, 0, 8_500)
+  expect becomes_true(5s, () => tab.downloads().size == 1)
+  expect is_silent(tab.downloads()[0].body, 0, 8_500)
 }
 
 test "a show is saved to a file and opened again, with its forbidden joins" {
