@@ -3,6 +3,7 @@ import widgets/shortcuts
 import widgets/toasts
 import widgets/tooltips
 import ./state/breaks
+import ./state/files
 import ./state/player
 import ./state/selection
 import ./state/speaker { Speaker, WebAudio }
@@ -22,6 +23,10 @@ with Speaker = WebAudio {}
 // `play` stops at any change to the show. Music that went around it could play on into a join that
 // has been forbidden. package.stet keeps any other file from going around the speaker.
 claim never uses Speaker.queue except [player.play, player.sound_note]
+
+// `record` stops at any change too. A recording that went around it could have a join that has been
+// forbidden since it was begun.
+claim never uses Files.download except [files.record, files.save]
 
 type Command = play | undo | redo | cancel
 

@@ -109,3 +109,21 @@ pub fn listen(time: Duration) {
 pub fn saved_melody(tab: BrowserTab, bar: Int) -> Text {
   notation.write_melody(saved_show(tab).tune.bars[bar - 1])
 }
+
+// These need a show whose first gap takes the join 1 → 4, a break, and a step to undo.
+pub type Change = forbid | melody | chord | ending | tempo | roughest | band | nudge | undo | other_tab
+
+pub fn make_change(tab: BrowserTab, change: Change) {
+  match change {
+    :forbid => tab.click("Forbid 1 → 4")
+    :melody => tab.click("Clear")
+    :chord => tab.type("Chord of bar 1", "A")
+    :ending => tab.click("Start the ending here")
+    :tempo => tab.type("Tempo", "121")
+    :roughest => tab.type("Roughest join", "100")
+    :band => tab.type("Band", "Music box")
+    :nudge => tab.press_in("Break 1", "left")
+    :undo => tab.click("Undo")
+    :other_tab => open_tab("/").click("Forbid 1 → 4")
+  }
+}

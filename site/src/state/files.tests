@@ -1,6 +1,7 @@
 import test_tabs { becomes_true, css, wait }
 import ../helpers {
-  bars_in, crowded_show, open_phrase_show, open_show, phrase_show, plain_mix, start_from,
+  Change, bars_in, crowded_show, make_change, open_phrase_show, open_show, phrase_show, plain_mix,
+  start_from,
 }
 import ../rules/arrangement { Arrangement }
 
@@ -53,6 +54,17 @@ test "a join that's forbidden during a recording is in no file" {
   tab.click("Download WAV")
   expect becomes_true(5s, () => tab.downloads().size == 1)
   expect is_silent(tab.downloads()[0].body, 0, 8_500)
+}
+
+test "any change stops a recording, and says so" {
+  set_time_limit(120s)
+  tab = open_phrase_show(125, [(85, 100)])
+  tab.type("Longest silence", "11")
+  tab.click("Download WAV")
+  make_change(tab, each(Change.all))
+  wait(1s)
+  expect tab.downloads().size == 0 and not tab.is_disabled("Download WAV")
+  expect tab.is_visible("The show was changed, so its recording was stopped.")
 }
 
 test "a show is saved to a file and opened again, with its forbidden joins" {

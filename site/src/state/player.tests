@@ -1,6 +1,6 @@
-import test_tabs { BrowserTab, css, open_tab }
+import test_tabs { BrowserTab, css }
 import ../helpers {
-  FakeSpeaker, crowded_show, is_same_sound, listen, open_phrase_show, open_show, phrase_show,
+  Change, FakeSpeaker, crowded_show, is_same_sound, listen, make_change, open_phrase_show, open_show, phrase_show,
   plain_mix,
 }
 import ../rules/arrangement { Arrangement }
@@ -60,23 +60,6 @@ test "forbidding a join stops the show before it's reached" {
   tab.click("Forbid 1 → 4")
   listen(50ms)
   expect tab.is_visible("Play the show") and Speaker.stop.calls.size == 1
-}
-
-type Change = forbid | melody | chord | ending | tempo | roughest | band | nudge | undo | other_tab
-
-fn make_change(tab: BrowserTab, change: Change) {
-  match change {
-    :forbid => tab.click("Forbid 1 → 4")
-    :melody => tab.click("Clear")
-    :chord => tab.type("Chord of bar 1", "A")
-    :ending => tab.click("Start the ending here")
-    :tempo => tab.type("Tempo", "121")
-    :roughest => tab.type("Roughest join", "100")
-    :band => tab.type("Band", "Music box")
-    :nudge => tab.press_in("Break 1", "left")
-    :undo => tab.click("Undo")
-    :other_tab => open_tab("/").click("Forbid 1 → 4")
-  }
 }
 
 test "any change stops the show or an audition, and nothing more is queued" {
