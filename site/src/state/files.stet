@@ -17,10 +17,12 @@ const largest_file = 20_000_000
 
 pub var percent_recorded = 0
 
-// It records the show as it was when the button was pressed.
+// It stops if the show is changed, since what's recorded might use a join that's now forbidden.
 pub action record() {
   skip if running
 
+  studio.cancel_gesture()
+  recorded = studio.show
   length = studio.timeline.length * ms_per_tenth
   flagged = studio.arranged.flagged().size
   var mixer = Mixer(score.whole_show(studio.arranged))
@@ -30,6 +32,10 @@ pub action record() {
 
     // This lets the page draw, and answer clicks.
     await sleep(1ms)
+    if studio.saved_show != recorded {
+      return toasts.show("The show was changed, so its recording was stopped.", kind: :warning)
+    }
+
     wav.add_samples(edit bytes, mixer.next_block(min(block_ms, length - mixer.position)))
   }
 

@@ -17,6 +17,7 @@ var open_step: Text? = none
 // A gesture shows at once, and is saved when it's let go. Any other change gives it up.
 pub var gesture: Gesture? = none
 
+pub live saved_show = @saved.value
 pub live show = with_gesture(@saved.value, @gesture)
 pub live tune = @show.tune
 pub live timeline = @show.timeline
