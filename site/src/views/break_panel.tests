@@ -34,6 +34,31 @@ test "a time that's half typed goes to its own break when another is picked" {
   expect saved_breaks(tab) == [(125, 145), (300, 320)] and tab.value("Starts at") == "0:30.0"
 }
 
+fn point_at_time(tab: BrowserTab, seconds: F64) {
+  lane = tab.bounding_box(css(".voice-lane"))
+  tab.point_at(css(".voice-lane"), lane.width * seconds / 40.0, 20.0)
+}
+
+test "a length that's half typed is kept when the lane is pressed before its break" {
+  tab = open_first_break()
+  tab.type("Lasts", "6")
+  point_at_time(tab, 3.0)
+  tab.pointer_down()
+  tab.pointer_up()
+  expect saved_breaks(tab) == [(125, 185), (300, 320)]
+}
+
+test "a script that's typed while a break is being laid doesn't replace another's" {
+  tab = open_first_break()
+  tab.type("What the announcer says", "Hello")
+  point_at_time(tab, 3.0)
+  tab.pointer_down()
+  point_at_time(tab, 6.0)
+  tab.type("What the announcer says", "First")
+  tab.pointer_up()
+  expect saved_show(tab).timeline.breaks.map(talk => talk.words) == ["First", "Hello", ""]
+}
+
 test "the script shows on the timeline, and is undone in one step" {
   tab = open_first_break()
   tab.type("What the announcer says", "Hello there")
