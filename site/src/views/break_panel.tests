@@ -59,6 +59,55 @@ test "a script that's typed while a break is being laid doesn't replace another'
   expect saved_show(tab).timeline.breaks.map(talk => talk.words) == ["First", "Hello", ""]
 }
 
+const entries: List<(Text, Text)> = [
+  ("Starts at", "9"),
+  ("Lasts", "6"),
+  ("What the announcer says", "Hi"),
+]
+
+test "a press anywhere on the lane makes a half-typed entry just as Enter does" {
+  set_time_limit(180s)
+  (field, text) = each(entries[0], entries[1])
+  tab = open_first_break()
+  enter(tab, field, text)
+  wanted = saved_show(tab)
+  tab.click("Undo")
+
+  // These are in each gap and each break.
+  for seconds in [3.0, 15.0, 25.0, 31.0, 36.0] {
+    tab.press_in("Break 1", "enter")
+    tab.type(field, text)
+    point_at_time(tab, seconds)
+    tab.pointer_down()
+    tab.pointer_up()
+    expect saved_show(tab) == wanted
+    tab.click("Undo")
+  }
+}
+
+test "an entry that's made during a drag does what it would have done after it" {
+  set_time_limit(180s)
+  (field, text) = each(entries)
+  tab = open_first_break()
+
+  // These lay a break in each gap, slide one, and trim one at each end.
+  for from in [3.0, 25.0, 36.0, 15.0, 12.6, 31.9] {
+    shows = [true, false].map(is_let_go_first => {
+      point_at_time(tab, from)
+      tab.pointer_down()
+      point_at_time(tab, from + 2.0)
+      if is_let_go_first { tab.pointer_up() }
+      enter(tab, field, text)
+      if not is_let_go_first { tab.pointer_up() }
+      show = saved_show(tab)
+      while not tab.is_disabled("Undo") { tab.click("Undo") }
+      show
+    })
+
+    expect shows[1] == shows[0]
+  }
+}
+
 test "the script shows on the timeline, and is undone in one step" {
   tab = open_first_break()
   tab.type("What the announcer says", "Hello there")
