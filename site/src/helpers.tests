@@ -111,7 +111,17 @@ pub fn saved_melody(tab: BrowserTab, bar: Int) -> Text {
 }
 
 // These need a show whose first gap takes the join 1 → 4, a break, and a step to undo.
-pub type Change = forbid | melody | chord | ending | tempo | roughest | band | nudge | undo | other_tab
+pub type Change =
+  | forbid
+  | melody
+  | chord
+  | ending
+  | tempo
+  | roughest
+  | band
+  | nudge
+  | undo
+  | other_tab
 
 pub fn make_change(tab: BrowserTab, change: Change) {
   match change {

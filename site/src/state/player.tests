@@ -1,7 +1,7 @@
 import test_tabs { BrowserTab, css }
 import ../helpers {
-  Change, FakeSpeaker, crowded_show, is_same_sound, listen, make_change, open_phrase_show, open_show, phrase_show,
-  plain_mix,
+  Change, FakeSpeaker, crowded_show, is_same_sound, listen, make_change, open_phrase_show,
+  open_show, phrase_show, plain_mix,
 }
 import ../rules/arrangement { Arrangement }
 import ../rules/show { Show }

@@ -14,7 +14,7 @@ var history = undo.History<Show>.new(max_steps: 200)
 // The control that made the latest step, for as long as its changes go on adding to that step.
 var open_step: Text? = none
 
-// A gesture shows at once, and is saved when it's let go. Any other change gives it up.
+// A gesture shows at once, and is saved when it's let go or when another change ends it.
 pub var gesture: Gesture? = none
 
 pub live saved_show = @saved.value
@@ -30,8 +30,9 @@ pub live can_redo = @history.can_redo()
 
 // A slider or a text field gives its name as `control`, so that all its changes are undone at once.
 pub fn change(make_change: fn(edit Show), control: Str? = none) {
+  // The change's indexes and times are those of the show as it's drawn, with any gesture in it.
+  var next = copy @show
   cancel_gesture()
-  var next = copy @saved.value
   make_change(edit next)
   if next == @saved.value { return }
   if control is none or control != @open_step { @history.record(@saved.value) }
@@ -72,6 +73,8 @@ pub fn finish_gesture() {
 pub fn cancel_gesture() { @gesture = none }
 
 fn with_gesture(take show: Show, gesture: Gesture?) -> Show {
+  // A press on the lane makes a half-typed entry, so it mustn't renumber the breaks until it moves.
+  if gesture is some(:drag(drag)) and drag.to is none { return show }
   if gesture is some(held) { held.apply(edit show) }
   show
 }
