@@ -34,6 +34,13 @@ test "a time that's half typed goes to its own break when another is picked" {
   expect saved_breaks(tab) == [(125, 145), (300, 320)] and tab.value("Starts at") == "0:30.0"
 }
 
+test "a time that's typed in and put back as it was still follows its break" {
+  tab = open_first_break()
+  tab.type("Starts at", "0:12.5")
+  tab.press_in("Break 1", "shift+right")
+  expect tab.value("Starts at") == "0:13.5"
+}
+
 fn point_at_time(tab: BrowserTab, seconds: F64) {
   lane = tab.bounding_box(css(".voice-lane"))
   tab.point_at(css(".voice-lane"), lane.width * seconds / 40.0, 20.0)

@@ -88,3 +88,14 @@ test "a finger adds and takes out notes" {
 
   expect saved_melody(tab, 1) == ". . . . . . . C6"
 }
+
+test "a note that a finger draws outlasts the next keystroke in the melody's field" {
+  tab = open_phrase_show(125, [])
+  tab.type("Melody", "D5")
+  roll = css("[aria-label='Notes of bar 1']")
+  tab.finger_down(roll, 117.0, 6.0)
+  tab.finger_move(roll, 195.0, 6.0)
+  tab.finger_up()
+  tab.press("space")
+  expect saved_melody(tab, 1) == "D5 . . . C6 - - -"
+}
