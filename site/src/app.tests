@@ -1,5 +1,6 @@
 import test_tabs { becomes_true, css, open_tab, wait }
-import ./helpers { FakeSpeaker, bars_in, open_phrase_show, start_from }
+import ./helpers { FakeSpeaker, bars_in, open_phrase_show, phrase_show, start_from, store_show }
+import ./rules/sketch
 
 with test_tabs
 
@@ -28,6 +29,27 @@ test "another tab's change is shown, and can't be undone from here" {
   start_from(open_tab("/"), "Eight blank bars")
   wait(1s)
   expect bars_in(tab, 1) == "1 2 3 4 5 6 7 8" and tab.is_disabled("Undo")
+}
+
+test "each text field follows the show when that's changed under it, whatever was typed" {
+  tab = open_phrase_show(300, [(125, 175)])
+  tab.press_in("Break 1", "enter")
+  var other = phrase_show(400, [(100, 120)])
+  other.tune.set_bar(0, sketch.bar("C G4"))
+  other.timeline.set_words(0, "Hello")
+  (field, wanted) = each(
+    ("Starts at", "0:10.0"),
+    ("Lasts", "0:02.0"),
+    ("What the announcer says", "Hello"),
+    ("Show length", "0:40.0"),
+    ("Melody", "G4 . . . . . . ."),
+  )
+
+  // The field keeps the focus, as it does under a finger's drag.
+  tab.type(field, each(tab.value(field), "D5", "7"))
+  store_show(tab, other)
+  wait(1s)
+  expect tab.value(field) == wanted and tab.attribute("Melody", "aria-invalid") == "false"
 }
 
 test "a saved show that breaks the rules gives way to the first example" {

@@ -64,9 +64,12 @@ pub fn is_same_sound(samples: [F32], model: [F64]) -> Bool {
   true
 }
 
+// The page takes this for another tab's change.
+pub fn store_show(tab: BrowserTab, show: Show) { tab.store(:local, "show", json.encode(show)) }
+
 pub fn open_show(show: Show) -> BrowserTab {
   tab = open_tab("/")
-  tab.store(:local, "show", json.encode(show))
+  store_show(tab, show)
   tab.reload()
   tab
 }
