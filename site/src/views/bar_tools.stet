@@ -61,6 +61,16 @@ pub view BarTools() {
 view MelodyField(index: BarIndex, bar: Bar) {
   var typed: Text? = none
   var advice: Text? = none
+  var typed_bar: Bar? = none
+
+  // If something else changes the bar, the next keystroke mustn't write the old melody back.
+  task follow_bar {
+    restart on bar
+
+    if bar != @typed_bar { forget_typing() }
+  }
+
+  fn forget_typing() { (@typed, @advice, @typed_bar) = (none, none, none) }
 
   fn read(text: Str) {
     @typed = text
@@ -69,12 +79,12 @@ view MelodyField(index: BarIndex, bar: Bar) {
       return
     }
 
-    @advice = none
+    (@advice, @typed_bar) = (none, written)
     studio.change(it => it.tune.set_bar(index, written), control: "melody")
   }
 
   fn leave() {
-    (@typed, @advice) = (none, none)
+    forget_typing()
     studio.close_step()
   }
 

@@ -2,9 +2,16 @@ import widgets/toasts
 import ../rules/timeline { max_length }
 import ./words
 
-// A field for a time in tenths of a second. It goes back to showing `tenths` after each entry.
+// A field for a time in tenths of a second. It goes back to showing `tenths` after each entry, and
+// whenever that changes.
 pub view TimeField(label: Str, tenths: Int, on.enter: Int) {
   var typed: Text? = none
+
+  task follow_time {
+    restart on tenths
+
+    @typed = none
+  }
 
   fn enter(text: Str) {
     @typed = none
