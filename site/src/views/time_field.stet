@@ -44,3 +44,4 @@ fn read_time(text: Str) -> Int? {
 
 expect read_time("65.5") == 655 and read_time(" 1:05.54 ") == 655 and read_time("2:00") == 1_200
 expect read_time(each("", "soon", "-3", "1:", ":5", "1:2:3", "NaN")) is none
+expect read_time("1:-5") is none
