@@ -1,5 +1,5 @@
 import widgets/toasts
-import ../rules/timeline { max_length }
+import ../rules/timeline { Time, max_length }
 import ./words
 
 // A field for a time in tenths of a second. It goes back to showing `tenths` after each entry, and
@@ -45,3 +45,15 @@ fn read_time(text: Str) -> Int? {
 expect read_time("65.5") == 655 and read_time(" 1:05.54 ") == 655 and read_time("2:00") == 1_200
 expect read_time(each("", "soon", "-3", "1:", ":5", "1:2:3", "NaN")) is none
 expect read_time("1:-5") is none
+
+test "a time reads back as it's shown, and not with a stray sign or letter anywhere in it" (
+  tenths: Time,
+) {
+  text = words.clock(tenths)
+  expect read_time(text) == tenths
+  for at in 0..=text.size {
+    for stray in ["-", "+", "e", ","] {
+      expect read_time("{text[..at]}{stray}{text[at..]}") is none
+    }
+  }
+}
