@@ -37,14 +37,14 @@ fn read_time(text: Str) -> Int? {
     (before, none) => (0, before)
   }
 
+  // `to_float` would also take a sign or an exponent.
+  if not seconds.bytes.all(byte => byte.is_digit() or byte == '.') { return none }
   total = F64(minutes) * 60.0 + try seconds.to_float()
-  if not (total >= 0.0) { return none }
   (total * 10.0).round().to_int_clamped(0, max_length + 1)
 }
 
 expect read_time("65.5") == 655 and read_time(" 1:05.54 ") == 655 and read_time("2:00") == 1_200
-expect read_time(each("", "soon", "-3", "1:", ":5", "1:2:3", "NaN")) is none
-expect read_time("1:-5") is none
+expect read_time(each("", "soon", "-3", "1:", ":5", "1:2:3", "NaN", "1:-5")) is none
 
 test "a time reads back as it's shown, and not with a stray sign or letter anywhere in it" (
   tenths: Time,
