@@ -1,3 +1,4 @@
+import json
 import test_tabs { becomes_true, css, open_tab, wait }
 import ./helpers { FakeSpeaker, bars_in, open_phrase_show, phrase_show, start_from, store_show }
 import ./rules/sketch
@@ -52,11 +53,21 @@ test "each text field follows the show when that's changed under it, whatever wa
   expect tab.value(field) == wanted and tab.attribute("Melody", "aria-invalid") == "false"
 }
 
+test "a show that an earlier release saved is taken over, and then changed as any other" {
+  tab = open_tab("/")
+  tab.store(:local, "show", json.encode(phrase_show(165, [])))
+  tab.reload()
+  expect bars_in(tab, 1) == "1 2 3 2 3 4 5 6"
+  tab.click("Forbid 3 → 2")
+  tab.reload()
+  expect bars_in(tab, 1) == "1 2 1 2 3 4 5 6"
+}
+
 test "a saved show that breaks the rules gives way to the first example" {
   tab = open_tab("/")
   start_from(tab, "Eight blank bars")
-  saved = tab.stored(:local, "show") else panic("nothing was saved")
-  tab.store(:local, "show", saved.replace(`"ending":6`, `"ending":8`))
+  saved = tab.stored(:unsent, "show") else panic("nothing was saved")
+  tab.store(:unsent, "show", saved.replace(`"ending":6`, `"ending":8`))
   tab.reload()
   expect bars_in(tab, 4) == "20 21"
 }

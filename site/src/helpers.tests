@@ -65,7 +65,7 @@ pub fn is_same_sound(samples: [F32], model: [F64]) -> Bool {
 }
 
 // The page takes this for another tab's change.
-pub fn store_show(tab: BrowserTab, show: Show) { tab.store(:local, "show", json.encode(show)) }
+pub fn store_show(tab: BrowserTab, show: Show) { tab.store(:unsent, "show", json.encode(show)) }
 
 pub fn open_show(show: Show) -> BrowserTab {
   tab = open_tab("/")
@@ -89,7 +89,7 @@ pub fn start_from(tab: BrowserTab, example: Str) {
 }
 
 pub fn saved_show(tab: BrowserTab) -> Show {
-  json.decode<Show>(tab.stored(:local, "show") else panic("nothing was saved"))
+  json.decode<Show>(tab.stored(:unsent, "show") else panic("nothing was saved"))
 }
 
 pub fn saved_breaks(tab: BrowserTab) -> List<(Int, Int)> {

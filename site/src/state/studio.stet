@@ -7,7 +7,12 @@ import ../rules/examples { Example }
 import ../rules/joins
 import ../rules/show { Show }
 
-live saved = storage.slot("show", Example.breakfast.show(), on.outside_change: forget_history())
+// `:unsent` outlasts a crash of the browser. A show that an earlier release left in `:local` stands
+// in until the first change.
+live inherited = storage.slot("show", Example.breakfast.show(), on.outside_change: forget_history())
+
+live saved =
+  storage.slot("show", @inherited.value, area: :unsent, on.outside_change: forget_history())
 
 var history = undo.History<Show>.new(max_steps: 200)
 
