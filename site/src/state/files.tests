@@ -1,7 +1,7 @@
 import test_tabs { becomes_true, css, wait }
 import ../helpers {
   Change, bars_in, crowded_show, make_change, open_phrase_show, open_show, phrase_show, plain_mix,
-  start_from,
+  saved_show, start_from,
 }
 import ../rules/arrangement { Arrangement }
 
@@ -77,6 +77,14 @@ test "a show is saved to a file and opened again, with its forbidden joins" {
     tab.type("Open", "mine.json")
     expect bars_in(tab, 1) == "1 2 1 2 3 4 5 6" and tab.count(css(".arc.forbidden")) == 1
   }
+}
+
+test "a look at an example and a reload don't lose the show that was being made" {
+  tab = open_phrase_show(165, [])
+  start_from(tab, "News on the Hour")
+  tab.reload()
+  start_from(tab, "Earlier show 1 (6 bars, 0:16)")
+  expect saved_show(tab) == phrase_show(165, [])
 }
 
 test "a file that isn't a show is refused" {
