@@ -1,9 +1,10 @@
-import test_tabs { becomes_true, css, wait }
+import test_tabs { BrowserTab, becomes_true, css, open_tab, wait }
 import ../helpers {
   Change, bars_in, crowded_show, make_change, open_phrase_show, open_show, phrase_show, plain_mix,
   saved_show, start_from,
 }
 import ../rules/arrangement { Arrangement }
+import ../rules/examples { Example }
 
 with test_tabs
 
@@ -85,6 +86,59 @@ test "a look at an example and a reload don't lose the show that was being made"
   tab.reload()
   start_from(tab, "Earlier show 1 (6 bars, 0:16)")
   expect saved_show(tab) == phrase_show(165, [])
+}
+
+type Move = change | example | file | other_tab | earlier | reload
+
+test "every show of the person's own that's been replaced can be opened again" (moves: [Move; 5]) {
+  set_time_limit(120s)
+  tab = open_phrase_show(165, [])
+  tab.add_file("mine.json", "application/json", json.encode(phrase_show(85, [])).bytes)
+
+  // The newest comes first.
+  var replaced = List<Show>()
+  for i, move in moves {
+    before = saved_show(tab)
+    match move {
+      :change => tab.type("Tempo", "{100 + i}")
+      :example => start_from(tab, "Eight blank bars")
+      :file => tab.type("Open", "mine.json")
+      :other_tab => start_from(open_tab("/"), "News on the Hour")
+      :earlier => if not replaced.is_empty() {
+        open_earlier(tab, replaced.size)
+        expect saved_show(tab) == replaced[replaced.size - 1]
+      }
+      :reload => tab.reload()
+    }
+
+    wait(1s)
+    is_own = Example.all.all(example => example.show() != before)
+    if move != :change and is_own and saved_show(tab) != before {
+      replaced = [before] + replaced.filter(show => show != before)
+    }
+  }
+
+  tab.reload()
+  tab.click("Start from…")
+  expect tab.count(css("[role=menuitem]")) == Example.all.size + replaced.size
+}
+
+fn open_earlier(tab: BrowserTab, number: Int) {
+  tab.click("Start from…")
+  tab.click(css("[role=menuitem]:nth-of-type({Example.all.size + number})"))
+}
+
+test "the ten newest earlier shows are kept" {
+  tab = open_phrase_show(165, [])
+  for bpm in 100..=110 {
+    tab.type("Tempo", "{bpm}")
+    start_from(tab, "Eight blank bars")
+  }
+
+  tab.click("Start from…")
+  expect tab.count(css("[role=menuitem]")) == Example.all.size + 10
+  tab.click("Earlier show 10 (8 bars, 0:46)")
+  expect saved_show(tab).pace.bpm == 101
 }
 
 test "a file that isn't a show is refused" {
