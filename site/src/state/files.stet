@@ -1,6 +1,8 @@
 // Takes the show out of the page, as a recording or as a file to open again.
 import json
+import storage
 import widgets/toasts
+import ../rules/examples { Example }
 import ../rules/show { Show }
 import ../sound/mixer { Mixer }
 import ../sound/score { ms_per_tenth }
@@ -14,6 +16,12 @@ const block_ms = 2_000
 
 // This is several times the size of any show's file, and keeps a recording from being read as one.
 const largest_file = 20_000_000
+
+const most_earlier_shows = 10
+
+// The shows that were replaced by opening another, newest first. Undo doesn't outlast a reload.
+live shelf = storage.slot("earlier shows", List<Show>(), area: :unsent)
+pub live earlier_shows = @shelf.value
 
 pub var percent_recorded = 0
 
@@ -68,6 +76,17 @@ pub fn open(show: Show, name: Str) {
   player.seek(0)
   selection.start_over()
   if show == studio.show { return }
+  set_aside(studio.show)
   studio.change(it => it = copy show)
   toasts.show("Opened “{name}”. Undo brings back what you had.")
+}
+
+// An example that hasn't been changed is in the menu already.
+fn set_aside(show: Show) {
+  if Example.all.any(example => example.show() == show) { return }
+  @shelf.change(shows => {
+    shows.retain(other => other != show)
+    shows.insert(0, show)
+    shows.truncate(most_earlier_shows)
+  })
 }

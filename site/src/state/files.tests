@@ -1,3 +1,4 @@
+import random
 import test_tabs { BrowserTab, becomes_true, css, open_tab, wait }
 import ../helpers {
   Change, bars_in, crowded_show, make_change, open_phrase_show, open_show, phrase_show, plain_mix,
@@ -90,10 +91,15 @@ test "a look at an example and a reload don't lose the show that was being made"
 
 type Move = change | example | file | other_tab | earlier | reload
 
-test "every show of the person's own that's been replaced can be opened again" (moves: [Move; 5]) {
+test "every show of the person's own that's been replaced can be opened again" {
   set_time_limit(120s)
   tab = open_phrase_show(165, [])
   tab.add_file("mine.json", "application/json", json.encode(phrase_show(85, [])).bytes)
+
+  // A page takes a second or so to start, so this draws a few long runs, and not many short ones.
+  var dice = random.new(each(1, 2, 3))
+  var moves: List<Move> = [:change, :change, :file, :earlier, :earlier]
+  for _ in 0..25 { moves.push(Move.all[dice.below(Move.all.size)]) }
 
   // The newest comes first.
   var replaced = List<Show>()
@@ -115,6 +121,7 @@ test "every show of the person's own that's been replaced can be opened again" (
     is_own = Example.all.all(example => example.show() != before)
     if move != :change and is_own and saved_show(tab) != before {
       replaced = [before] + replaced.filter(show => show != before)
+      replaced.truncate(10)
     }
   }
 

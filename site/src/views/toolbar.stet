@@ -4,6 +4,7 @@ import widgets/menus
 import ../rules/examples { Example }
 import ../state/files
 import ../state/studio
+import ./words
 
 pub view Toolbar() {
   <div class="row toolbar">
@@ -39,6 +40,12 @@ pub view Toolbar() {
       for example in Example.all {
         <menus.MenuItem on.click={files.open(example.show(), example.title)}>
           {example.title}
+        </menus.MenuItem>
+      }
+      for index, show in files.earlier_shows key index {
+        name = "Earlier show {index + 1}"
+        <menus.MenuItem on.click={files.open(show, name)}>
+          "{name} ({show.tune.bars.size.with_noun("bar", "bars")}, {words.minutes(show.timeline.length)})"
         </menus.MenuItem>
       }
     </menus.Menu>
