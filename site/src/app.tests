@@ -72,6 +72,18 @@ test "a saved show that breaks the rules gives way to the first example" {
   expect bars_in(tab, 4) == "20 21"
 }
 
+test "the person is told if their saved show can't be read, until they go on with another" {
+  tab = open_tab("/")
+  expect tab.count(css(".alert")) == 0
+  tab.store(each(:unsent, :local), "show", each("", "[]", `{"tune":`))
+  tab.reload()
+  expect tab.texts(css(".alert"))
+    == ["The show that was kept in this browser couldn’t be read, so this is a different one."]
+  tab.type("Tempo", "100")
+  tab.reload()
+  expect tab.count(css(".alert")) == 0
+}
+
 test "the show can still be changed when the browser's storage is full" {
   tab = open_tab("/")
   tab.set_storage_full(true)
