@@ -60,6 +60,11 @@ view Page() {
       <Toolbar/>
     </header>
     <main>
+      if studio.is_unreadable {
+        <p class="alert warning whole" role="alert">
+          "The show that was kept in this browser couldn’t be read, so this is a different one."
+        </p>
+      }
       <section class="panel whole" aria-label="The show">
         <Transport/>
         <Schedule/>

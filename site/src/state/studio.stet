@@ -30,6 +30,7 @@ pub live arranged = Arrangement(@show)
 pub live gaps_by_join = @arranged.gaps_by_join()
 pub live threshold = @show.threshold
 pub live known_joins = joins.known(@tune, @threshold)
+pub live is_unreadable = @saved.is_unreadable or (@saved.found is none and @inherited.is_unreadable)
 pub live can_undo = @history.can_undo()
 pub live can_redo = @history.can_redo()
 
