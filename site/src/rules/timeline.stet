@@ -23,9 +23,17 @@ pub type Timeline { pub readonly length: Time, pub readonly breaks: List<Break> 
 Break is Json
 pub Timeline is Json
 
-pub fn Span.length(self) -> Time { @end - @start }
+pub fn Span.length(self) -> Time {
+  claim @start + result == @end
 
-pub fn Break.length(self) -> Time { @end - @start }
+  @end - @start
+}
+
+pub fn Break.length(self) -> Time {
+  claim @start + result == @end
+
+  @end - @start
+}
 
 pub fn Timeline.new(length: Time) -> Timeline {
   require length >= min_length
@@ -73,6 +81,10 @@ pub fn Timeline.lay(edit self, gap: Size, wanted: Span, words: Str = "") -> Bool
   require gap <= @breaks.size
   claim result == (old @gap(gap).length() >= shortest_break)
   claim if not result { identical(self, old self) }
+  claim if result {
+    @length == old @length
+      and @breaks == (old @breaks)[..gap] + [@breaks[gap]] + (old @breaks)[gap..]
+  }
 
   room = @gap(gap)
   if room.length() < shortest_break { return false }
@@ -84,19 +96,32 @@ pub fn Timeline.lay(edit self, gap: Size, wanted: Span, words: Str = "") -> Bool
 
 pub fn Timeline.remove(edit self, index: Size) {
   require index < @breaks.size
+  claim @length == old @length and @breaks == (old @breaks)[..index] + (old @breaks)[index + 1..]
 
   _ = @breaks.remove(index)
 }
 
 pub fn Timeline.set_words(edit self, index: Size, words: Str) {
   require index < @breaks.size
+  claim @length == old @length
+  claim @breaks == (old @breaks).with_item_at(index, Break { ..(old @breaks)[index], words })
 
   @breaks[index].words = words
+}
+
+// Nothing differs but the times of one break, so every script is kept.
+spec fn Timeline.only_retimes(self, before: Timeline, index: Size) -> Bool {
+  @length == before.length
+    and @breaks.size == before.breaks.size
+    and every i, talk in before.breaks {
+      if i == index { @breaks[i].words == talk.words } else { @breaks[i] == talk }
+    }
 }
 
 // The next three stop at the break's neighbors, and at the ends of the show.
 pub fn Timeline.slide(edit self, index: Size, start: Int) {
   require index < @breaks.size
+  claim @only_retimes(old self, index)
   claim @breaks[index].length() == old @breaks[index].length()
 
   length = @breaks[index].length()
@@ -106,18 +131,22 @@ pub fn Timeline.slide(edit self, index: Size, start: Int) {
 
 pub fn Timeline.set_start(edit self, index: Size, start: Int) {
   require index < @breaks.size
+  claim @only_retimes(old self, index) and @breaks[index].end == old @breaks[index].end
 
   @breaks[index].start = start.clamp(@gap(index).start, @breaks[index].end - shortest_break)
 }
 
 pub fn Timeline.set_end(edit self, index: Size, end: Int) {
   require index < @breaks.size
+  claim @only_retimes(old self, index) and @breaks[index].start == old @breaks[index].start
 
   @breaks[index].end = end.clamp(@breaks[index].start + shortest_break, @gap(index + 1).end)
 }
 
 // The show can't end before its last break does.
 pub fn Timeline.set_length(edit self, length: Int) {
+  claim @breaks == old @breaks
+
   @length = length.clamp(max(@gap(@breaks.size).start, min_length), max_length)
 }
 
@@ -137,6 +166,7 @@ pub fn Timeline.resize_gap(edit self, index: Size, length: Time) {
   }
 
   claim every i, talk in old @breaks { @breaks[i].length() == talk.length() }
+  claim every i, talk in old @breaks { @breaks[i].words == talk.words }
 
   shift = length - @gap(index).length()
   @breaks = List.filled_by(@breaks.size, i => {

@@ -123,6 +123,17 @@ test "the script shows on the timeline, and is undone in one step" {
   expect saved_show(tab).timeline.breaks[0].words == ""
 }
 
+test "a script stays with its own break as that's moved, and as another is deleted" {
+  tab = open_first_break()
+  tab.press_in("Break 2", "enter")
+  tab.type("What the announcer says", "Goodbye")
+  enter(tab, "Starts at", "25")
+  tab.click("Add a break")
+  expect tab.texts(css(".talk .script")) == ["", "Goodbye", ""]
+  tab.click("Delete break")
+  expect tab.texts(css(".talk .script")) == ["", "Goodbye"]
+}
+
 test "deleting a break joins its gaps" {
   tab = open_first_break()
   tab.click("Delete break")
