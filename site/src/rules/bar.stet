@@ -59,6 +59,8 @@ pub fn Bar.note_at(self, step: Int) -> Note? {
 // A note that runs into the new one is cut short, and one that begins under it goes.
 pub fn Bar.write(edit self, note: Note) {
   claim @notes.has(note)
+  claim @chord == old @chord
+  claim every other in old @notes { other.overlaps(note) or @notes.has(other) }
 
   var notes = List<Note>()
   for step in 0..steps_per_bar {
@@ -77,6 +79,8 @@ pub fn Bar.write(edit self, note: Note) {
 
 pub fn Bar.erase(edit self, step: Step) {
   claim @note_at(step) is none
+  claim @chord == old @chord
+  claim every other in old @notes { other.first <= step <= other.last or @notes.has(other) }
 
   @notes.retain(note => not (note.first <= step <= note.last))
 }

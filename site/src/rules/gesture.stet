@@ -23,6 +23,14 @@ pub fn Gesture.apply(self, edit show: Show) {
   claim show.tune.forbidden == old show.tune.forbidden and show.tune.ending == old show.tune.ending
   claim show.pace == old show.pace and show.threshold == old show.threshold
 
+  // A drag leaves the tune alone, and a stroke changes nothing but the melody of its own bar.
+  claim if self is :drag(_) { show.tune == old show.tune }
+  claim if self is :stroke(stroke) {
+    show.timeline == old show.timeline and every i, bar in old show.tune.bars {
+      if i == stroke.bar { show.tune.bars[i].chord == bar.chord } else { show.tune.bars[i] == bar }
+    }
+  }
+
   match self {
     :drag(drag) => drag.apply(edit show.timeline)
     :stroke(stroke) => show.tune.set_bar(stroke.bar, stroke.drawn_on(show.tune.bars[stroke.bar]))

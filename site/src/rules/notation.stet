@@ -31,6 +31,8 @@ pub fn write_melody(bar: Bar) -> Text {
 
 // Steps that are left off the end are rests.
 pub fn read_melody(text: Str, chord: Chord) -> Bar fails Mistake {
+  claim if succeeds { result.chord == chord }
+
   var bar = Bar(chord: chord)
   for index, word in text.words().list() {
     step = Step.of(index) else fail Mistake.too_many_steps

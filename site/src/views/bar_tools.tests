@@ -22,6 +22,15 @@ test "a mistake in a melody is explained, and what came before it is kept" {
   expect tab.value("Melody") == "D5 . . . . . . ."
 }
 
+test "typing a melody or clearing it keeps the bar's chord" {
+  tab = open_phrase_show(125, [])
+  tab.click("Bar 2")
+  tab.type("Melody", "D5")
+  expect tab.has_text("Bar 2", "F#")
+  tab.click("Clear")
+  expect tab.has_text("Bar 2", "F#")
+}
+
 test "versions finish with the ending wherever it's marked" {
   tab = open_phrase_show(65, [])
   expect tab.is_visible("1 gap doesn’t fit")
