@@ -1,7 +1,7 @@
 // A show, with the music for each of its gaps. Whatever the page draws or plays comes from here.
 import ./fitter { Fitter }
 import ./pace { bar_time }
-import ./promises { acceptable_keeps_promises, is_acceptable, keeps_promises }
+import ./promises { acceptable_keeps_promises, has_nearest_tempo, is_acceptable, keeps_promises }
 import ./show { Show }
 import ./timeline { Span, Time, max_length }
 import ./tune { Join }
@@ -19,7 +19,9 @@ pub type Arrangement {
 // A version keeps every promise, and a gap goes without one only if none at all would do.
 pub spec fn is_settled(show: Show, gap: Span, found: Version?) -> Bool {
   match found {
-    some(version) => is_acceptable(show, gap, version) and keeps_promises(show, gap, version)
+    some(version) => is_acceptable(show, gap, version)
+      and keeps_promises(show, gap, version)
+      and has_nearest_tempo(show.pace, gap.end - gap.start, version)
     none => every version: Version { not is_acceptable(show, gap, version) }
   }
 }

@@ -1,7 +1,7 @@
 // Builds the version for a gap of any length.
 import ./joins
 import ./pace { Pace, Tempo }
-import ./promises { fills, may_follow }
+import ./promises { fills, has_nearest_tempo, may_follow }
 import ./routes { Routes, finds_every_route, has_move, is_route }
 import ./show { Show }
 import ./timeline { Time }
@@ -56,7 +56,10 @@ pub spec fn Fitter.accepts(self, gap: Time, version: Version) -> Bool {
 pub fn Fitter.fit(self, gap: Time) -> Version? {
   require gap <= @longest
   claim never panics
-  claim if result is some(version) { @accepts(gap, version) }
+  claim if result is some(version) {
+    @accepts(gap, version) and has_nearest_tempo(@pace, gap, version)
+  }
+
   claim if result is none {
     every version: Version { not @accepts(gap, version) }
   }

@@ -3,7 +3,7 @@
 // These borrow no function or constant from the search, or a slip there would move the promise
 // along with it. The one exception is `smoothness`, which is what a join's score means.
 import ./likeness { Percent, smoothness }
-import ./pace { Pace }
+import ./pace { Pace, Tempo }
 import ./show { Show }
 import ./timeline { Span, Time }
 import ./tune { BarIndex, Join, Tune }
@@ -66,6 +66,15 @@ pub spec fn fills(pace: Pace, gap: Int, count: Int, tempo: Int) -> Bool {
   (tempo - pace.bpm * 100).abs() <= pace.bpm * pace.leeway
     and count * 4 * 600 * 100 <= (gap - 2) * tempo
     and count * 4 * 600 * 100 >= (gap - pace.silence) * tempo
+}
+
+// No tempo that's nearer the written one would fill the gap with as many bars.
+pub spec fn has_nearest_tempo(pace: Pace, gap: Int, version: Version) -> Bool {
+  every other: Tempo {
+    if fills(pace, gap, version.bars.size, other) {
+      (version.tempo - pace.bpm * 100).abs() <= (other - pace.bpm * 100).abs()
+    }
+  }
 }
 
 // All that it takes for a version to be good enough for a gap.
