@@ -1,0 +1,31 @@
+import sim { Sim }
+import ../sound/score
+import ./arrangement { Arrangement }
+
+// This is as the Save button writes it, so a change to the format shows up here.
+const sample = `{"tune":{"bars":[{"chord":{"root":0,"quality":"major"},"notes":[{"first":0,"last":3,"pitch":72}]},{"chord":{"root":9,"quality":"minor_seventh"},"notes":[]},{"chord":{"root":7,"quality":"seventh"},"notes":[{"first":1,"last":1,"pitch":62},{"first":4,"last":7,"pitch":84}]}],"ending":2,"forbidden":[{"from":1,"to":0}]},"pace":{"bpm":120,"leeway":4,"silence":10},"timeline":{"length":200,"breaks":[{"start":65,"end":80,"words":"Café at 9?"},{"start":105,"end":120,"words":""}]},"threshold":40,"band":"music_box"}`
+
+test "a saved file reads back as it was written" {
+  expect json.encode(json.decode<Show>(sample)) == sample
+}
+
+type Digit = Int where 0 <= it <= 9
+
+test "a file with damaged numbers is refused, or else each of its gaps can be played or mended" (
+  digits: [Digit; 2],
+) {
+  var bytes = sample.bytes.list()
+  places = List.filled_by(bytes.size, i => i).filter(i => bytes[i].is_digit())
+  for digit in digits { bytes[places[Sim.below(places.size)]] = '0' + u8(digit) }
+  show = json.try_decode<Show>(bytes.utf8_lossy()) else return
+  arranged = Arrangement(show)
+  expect score.whole_show(arranged).all(sound => sound.end <= show.timeline.length * 100)
+  for index in arranged.flagged() {
+    expect not arranged.remedies(index).is_empty()
+    for length in arranged.remedies(index) {
+      var mended = copy show
+      mended.timeline.resize_gap(index, length)
+      expect not Arrangement(mended).is_flagged(index)
+    }
+  }
+}
