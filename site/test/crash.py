@@ -37,8 +37,8 @@ def expect_tempo(browser, tab, wanted):
 
 
 def crash(browser):
-    others = browser.call("SystemInfo.getProcessInfo")["processInfo"]
-    for process in reversed(others):
+    processes = browser.call("SystemInfo.getProcessInfo")["processInfo"]
+    for process in reversed(processes):
         with contextlib.suppress(ProcessLookupError):
             os.kill(process["id"], signal.SIGKILL)
     browser.process.wait()
@@ -52,8 +52,9 @@ with tempfile.TemporaryDirectory(ignore_cleanup_errors=True) as folder:
         page = open_page(chromium, site)
         expect_tempo(chromium, page, "126 bpm")
         evaluate(chromium, page, f"{TEMPO}.focus()")
+        end_key = {"key": "End", "windowsVirtualKeyCode": 35}
         for kind in ["rawKeyDown", "keyUp"]:
-            chromium.call("Input.dispatchKeyEvent", page, type=kind, key="End", windowsVirtualKeyCode=35)
+            chromium.call("Input.dispatchKeyEvent", page, type=kind, **end_key)
         expect_tempo(chromium, page, "200 bpm")
         time.sleep(SECONDS_BEFORE_CRASH)
         crash(chromium)
