@@ -109,7 +109,8 @@ view MelodyField(index: BarIndex, bar: Bar) {
 
 fn replace_bar(bar: Bar) { studio.change(it => it.tune.set_bar(selection.bar, bar)) }
 
-// The copy goes after the phrase, unless that would make it a part of the ending.
+// The copy goes after the phrase, or before it if the phrase reaches the ending. So the ending
+// grows only if the phrase begins after its mark.
 fn repeat_phrase() {
   (first, last) = selection.phrase
   insert(
