@@ -99,3 +99,10 @@ test "a note that a finger draws outlasts the next keystroke in the melody's fie
   tab.press("space")
   expect saved_melody(tab, 1) == "D5 . . . C6 - - -"
 }
+
+test "a press on the roll that makes a half-typed entry neither adds a note nor takes one out" {
+  tab = open_phrase_show(125, [])
+  tab.type("Show length", "20")
+  draw(tab, each(12, 0), 3, 5)
+  expect saved_melody(tab, 1) == "C5 - - - . . . ." and saved_show(tab).timeline.length == 200
+}
