@@ -37,6 +37,13 @@ pub fn Gesture.apply(self, edit show: Show) {
   }
 }
 
+pub fn Gesture.has_moved(self) -> Bool {
+  match self {
+    :drag(drag) => drag.to is not none
+    :stroke(stroke) => stroke.to is not none
+  }
+}
+
 pub fn Grip.index(self) -> Size {
   match self {
     :new(index) | :whole(index) | :start(index) | :end(index) => index

@@ -19,7 +19,7 @@ var history = undo.History<Show>.new(max_steps: 200)
 // The control that made the latest step, for as long as its changes go on adding to that step.
 var open_step: Text? = none
 
-// A gesture shows at once, and is saved when it's let go or when another change ends it.
+// A gesture shows as it goes, and is saved when it's let go.
 pub var gesture: Gesture? = none
 
 pub live saved_show = @saved.value
@@ -36,7 +36,9 @@ pub live can_redo = @history.can_redo()
 
 // A slider or a text field gives its name as `control`, so that all its changes are undone at once.
 pub fn change(make_change: fn(edit Show), control: Str? = none) {
-  // The change's indexes and times are those of the show as it's drawn, with any gesture in it.
+  // A press that hasn't moved is given up. Any other gesture is kept, since the change's indexes
+  // and times are those of the show as it's drawn.
+  if @gesture is some(held) and not held.has_moved() { cancel_gesture() }
   var next = copy @show
   cancel_gesture()
   make_change(edit next)
