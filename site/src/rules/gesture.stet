@@ -22,6 +22,7 @@ pub data Stroke { bar: BarIndex, pitch: Pitch, from: Step, to: Step? = none }
 pub fn Gesture.apply(self, edit show: Show) {
   claim show.tune.forbidden == old show.tune.forbidden and show.tune.ending == old show.tune.ending
   claim show.pace == old show.pace and show.threshold == old show.threshold
+  claim show.band == old show.band and show.tune.bars.size == old show.tune.bars.size
 
   // A drag leaves the tune alone, and a stroke changes nothing but the melody of its own bar.
   claim if self is :drag(_) { show.tune == old show.tune }
