@@ -119,6 +119,7 @@ pub type Change =
   | melody
   | chord
   | ending
+  | cue
   | tempo
   | roughest
   | band
@@ -132,6 +133,7 @@ pub fn make_change(tab: BrowserTab, change: Change) {
     :melody => tab.click("Clear")
     :chord => tab.type("Chord of bar 1", "A")
     :ending => tab.click("Start the ending here")
+    :cue => use_bar_tool(tab, 2, "Cue")
     :tempo => tab.type("Tempo", "121")
     :roughest => tab.type("Roughest join", "100")
     :band => tab.type("Band", "Music box")
@@ -139,4 +141,13 @@ pub fn make_change(tab: BrowserTab, change: Change) {
     :undo => tab.click("Undo")
     :other_tab => open_tab("/").click("Forbid 1 → 4")
   }
+}
+
+// The bars that the tune's map shows as cues.
+pub fn cues_in(tab: BrowserTab) -> Text { tab.texts(css(".tile.cue b")).join(" ") }
+
+// The bar is counted from 1.
+pub fn use_bar_tool(tab: BrowserTab, bar: Int, tool: Str) {
+  tab.click("Bar {bar}")
+  tab.click(tool)
 }

@@ -53,7 +53,9 @@ fn breakfast() -> Show {
       "That's all for today, because Mum needs the extension lead. Goodbye, everybody!",
     ),
   ])
-  Show { tune: sketch.tune(bars, 19), pace: Pace { bpm: 126 }, timeline }
+  var tune = sketch.tune(bars, 19)
+  for cue in [4, 8, 12, 16] { tune.toggle_mark(cue) }
+  Show { tune, pace: Pace { bpm: 126 }, timeline }
 }
 
 fn shipping() -> Show {

@@ -1,5 +1,5 @@
-// A tune, with its marked ending and the joins that its writer has forbidden. Bars are counted from
-// 0 in the code, and from 1 on the page.
+// A tune, with its ending, its cues and the joins that its writer has forbidden. Bars are counted
+// from 0 in the code, and from 1 on the page.
 import json { Json }
 import ./bar { Bar }
 
@@ -10,14 +10,17 @@ pub type BarIndex = Int where 0 <= it < max_bars
 // A jump from the end of the bar `from` to the start of the bar `to`.
 pub data Join { from: BarIndex, to: BarIndex }
 
-// The ending is the bars from `ending` to the last.
+// The ending is the bars from `ending` to the last. `marks` has the bars that are marked as cues,
+// including any that the ending covers.
 pub type Tune {
   pub readonly bars: List<Bar>,
   pub readonly ending: BarIndex,
   pub readonly forbidden: List<Join> = [],
+  pub readonly marks: List<BarIndex> = [],
 }
   claim @ending < @bars.size <= max_bars
   claim every join in @forbidden { join.from < @bars.size and join.to < @bars.size }
+  claim every mark in @marks { mark < @bars.size }
 
 Join is Json
 pub Tune is Json
@@ -36,7 +39,7 @@ pub fn Tune.new(take bars: List<Bar>, ending: BarIndex) -> Tune {
 pub fn Tune.set_bar(edit self, index: BarIndex, take bar: Bar) {
   require index < @bars.size
   claim @bars == (old @bars).with_item_at(index, bar)
-  claim @ending == old @ending and @forbidden == old @forbidden
+  claim @ending == old @ending and @forbidden == old @forbidden and @marks == old @marks
 
   @bars[index] = bar
 }
@@ -44,8 +47,20 @@ pub fn Tune.set_bar(edit self, index: BarIndex, take bar: Bar) {
 pub fn Tune.mark_ending(edit self, index: BarIndex) {
   require index < @bars.size
   claim @ending == index and @bars == old @bars and @forbidden == old @forbidden
+  claim @marks == old @marks
 
   @ending = index
+}
+
+// The first bar is always a cue, and a mark that the ending covers isn't one.
+pub fn Tune.is_cue(self, bar: BarIndex) -> Bool { bar == 0 or (bar < @ending and @marks.has(bar)) }
+
+pub fn Tune.toggle_mark(edit self, index: BarIndex) {
+  require index < @bars.size
+  claim every bar: BarIndex { (@marks.has(bar) != (old @marks).has(bar)) == (bar == index) }
+  claim @bars == old @bars and @ending == old @ending and @forbidden == old @forbidden
+
+  if @marks.has(index) { @marks.retain(mark => mark != index) } else { @marks.push(index) }
 }
 
 pub fn Tune.forbid(edit self, join: Join) {
@@ -53,24 +68,26 @@ pub fn Tune.forbid(edit self, join: Join) {
   claim @forbidden.has(join)
   claim every other in old @forbidden { @forbidden.has(other) }
   claim every other in @forbidden { other == join or (old @forbidden).has(other) }
-  claim @bars == old @bars and @ending == old @ending
+  claim @bars == old @bars and @ending == old @ending and @marks == old @marks
 
   if not @forbidden.has(join) { @forbidden.push(join) }
 }
 
 pub fn Tune.allow(edit self, join: Join) {
   claim @forbidden == (old @forbidden).filter(other => other != join)
-  claim @bars == old @bars and @ending == old @ending
+  claim @bars == old @bars and @ending == old @ending and @marks == old @marks
 
   @forbidden.retain(other => other != join)
 }
 
-// Puts a bar at `index`. The ending's mark and the forbidden joins stay with their bars.
+// Puts a bar at `index`. The ending, the marks and the forbidden joins stay with their bars.
 pub fn Tune.insert(edit self, index: BarIndex, take bar: Bar) {
   require index <= @bars.size < max_bars
   claim every i, kept in old @bars { @bars[after_insert(i, index)] == kept }
   claim @bars.size == old @bars.size + 1 and @bars[index] == bar
   claim @ending == after_insert(old @ending, index)
+  claim every i in 0..old @bars.size { @marks.has(after_insert(i, index)) == (old @marks).has(i) }
+  claim not @marks.has(index)
   claim every join in old @forbidden {
     @forbidden.any(
       moved => moved.from == after_insert(join.from, index)
@@ -91,17 +108,22 @@ pub fn Tune.insert(edit self, index: BarIndex, take bar: Bar) {
     to: after_insert(join.to, index),
   })
 
+  @marks = @marks.map(mark => BarIndex(after_insert(mark, index)))
   @ending = after_insert(@ending, index)
   @bars.insert(index, bar)
 }
 
-// Takes out a bar. The joins between the other bars stay forbidden.
+// Takes out a bar. The other bars keep their marks, and the joins between them stay forbidden.
 pub fn Tune.remove(edit self, index: BarIndex) {
   require index < @bars.size and @bars.size > 1
   claim every i, kept in old @bars { i == index or @bars[after_remove(i, index)] == kept }
   claim @bars.size == old @bars.size - 1
   claim old @ending == index or @ending == after_remove(old @ending, index)
   claim if old @ending == index { @ending == min(index, @bars.size - 1) }
+  claim every i in 0..old @bars.size {
+    i == index or @marks.has(after_remove(i, index)) == (old @marks).has(i)
+  }
+
   claim every join in old @forbidden {
     join.from == index
       or join.to == index
@@ -126,6 +148,7 @@ pub fn Tune.remove(edit self, index: BarIndex) {
     to: after_remove(join.to, index),
   })
 
+  @marks = @marks.filter(mark => mark != index).map(mark => after_remove(mark, index))
   _ = @bars.remove(index)
   @ending = min(after_remove(@ending, index), @bars.size - 1)
 }

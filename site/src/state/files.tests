@@ -168,6 +168,7 @@ test "a file is refused if its show breaks a rule" {
     (`"length":200`, `"length":9001`),
     (`"ending":5`, `"ending":6`),
     (`"forbidden":[]`, `"forbidden":[{"from":0,"to":6}]`),
+    (`"marks":[]`, `"marks":[6]`),
     (`"leeway":4`, `"leeway":11`),
     (`"silence":10`, `"silence":2`),
     (`"first":3,"last":3`, `"first":1,"last":3`),

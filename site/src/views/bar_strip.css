@@ -31,6 +31,20 @@
 
 .tile.alike { box-shadow: inset 0 0 0 1px var(--card), inset 0 4px 0 #fff; }
 
+/* A cue has an arrowhead on the edge where the band comes in. */
+.tile:is(.cue, .unused-cue)::before {
+  content: "";
+  position: absolute;
+  top: calc(50% - 7px);
+  left: 0;
+  border: 7px solid transparent;
+  border-right: 0;
+  border-left: 9px solid #fff;
+  filter: drop-shadow(0 0 1px var(--ink)) drop-shadow(0 0 1px var(--ink));
+}
+
+.tile.unused-cue::before { opacity: 0.35; }
+
 .tile[aria-pressed="true"] {
   z-index: 1;
   outline: 2px solid #fff;

@@ -20,14 +20,19 @@ pub view BarStrip() {
 view Tile(index: BarIndex, bar: Bar) {
   live alike = likeness(bar, studio.tune.bars[selection.bar])
   live is_chosen = index == selection.bar
+  live is_cue = studio.tune.is_cue(index)
+  live is_unused = not @is_cue and studio.tune.marks.has(index)
 
   <button
     class="plain tile"
     class.alike={not @is_chosen and @alike >= least_alike}
     class.sounding={player.place?.bar == index}
     class.ending={index >= studio.tune.ending}
+    class.cue={@is_cue}
+    class.unused-cue={@is_unused}
     style.--hue={bar_hue(studio.tune, index)}
     aria-label="Bar {index + 1}"
+    aria-description={if @is_cue { "Cue" } else if @is_unused { "Unused cue" } else { none }}
     aria-pressed={@is_chosen}
     data-tip={if @is_chosen { none } else { "{@alike}% like bar {selection.bar + 1}" }}
     on.click={selection.pick_bar(index)}

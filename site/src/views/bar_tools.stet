@@ -25,6 +25,14 @@ pub view BarTools() {
     </button>
     <button
       class="small"
+      aria-pressed={studio.tune.is_cue(@index)}
+      disabled={@index == 0 or @index >= studio.tune.ending}
+      on.click={studio.change(it => it.tune.toggle_mark(@index))}
+    >
+      <Icon name={icons.log_in}/>"Cue"
+    </button>
+    <button
+      class="small"
       disabled={@room == 0}
       on.click={insert(@index + 1, [Bar(chord: @bar.chord)])}
     >

@@ -1,5 +1,5 @@
-import test_tabs { css }
-import ../helpers { bars_in, open_phrase_show, saved_melody }
+import test_tabs { css, open_tab }
+import ../helpers { bars_in, cues_in, open_phrase_show, saved_melody, use_bar_tool }
 
 with test_tabs
 
@@ -99,4 +99,53 @@ test "a tune shrinks to one bar and no further" {
   tab.click("Bar 6")
   for _ in 0..5 { tab.click("Delete bar") }
   expect tab.is_disabled("Delete bar") and bars_in(tab, 1) == "1"
+}
+
+test "a cue is marked and unmarked by keyboard, undone, and kept over a reload" {
+  tab = open_tab("/")
+  expect cues_in(tab) == "1 5 9 13 17" and tab.attribute("Bar 5", "aria-description") == "Cue"
+  tab.press_in("Bar 3", "enter")
+  tab.press_in("Cue", "enter")
+  expect cues_in(tab) == "1 3 5 9 13 17"
+  expect tab.is_focused("Cue") and tab.attribute("Cue", "aria-pressed") == "true"
+  use_bar_tool(tab, 9, "Cue")
+  expect cues_in(tab) == "1 3 5 13 17" and tab.attribute("Cue", "aria-pressed") == "false"
+  tab.click("Undo")
+  tab.reload()
+  expect cues_in(tab) == "1 3 5 9 13 17"
+}
+
+test "bar 1 is always a cue, and no bar of the ending can be made one" {
+  tab = open_tab("/")
+  for (bar, is_fixed) in [(1, true), (2, false), (19, false), (20, true), (21, true)] {
+    tab.click("Bar {bar}")
+    expect tab.is_disabled("Cue") == is_fixed
+  }
+
+  use_bar_tool(tab, 1, "Delete bar")
+  expect cues_in(tab) == "1 4 8 12 16"
+}
+
+test "a mark stays with its bar when that's rewritten, and no copy gets it" {
+  tab = open_tab("/")
+  use_bar_tool(tab, 5, "Copy")
+  tab.click("Clear")
+  use_bar_tool(tab, 6, "Paste")
+  use_bar_tool(tab, 2, "Copy")
+  use_bar_tool(tab, 9, "Paste")
+  expect cues_in(tab) == "1 5 9 13 17"
+  tab.click("Repeat these bars")
+  expect cues_in(tab) == "1 5 9 17 21"
+
+  // This phrase reaches the ending, so its copy goes before it.
+  use_bar_tool(tab, 21, "Repeat these bars")
+  expect cues_in(tab) == "1 5 9 17 25"
+}
+
+test "a mark that the ending covers is shown as unused, and is a cue again when it's uncovered" {
+  tab = open_tab("/")
+  use_bar_tool(tab, 13, "Start the ending here")
+  expect cues_in(tab) == "1 5 9" and tab.texts(css(".tile.unused-cue b")) == ["13", "17"]
+  use_bar_tool(tab, 20, "Start the ending here")
+  expect cues_in(tab) == "1 5 9 13 17" and tab.count(css(".unused-cue")) == 0
 }

@@ -68,6 +68,13 @@ text {
   vertical-align: middle;
 }
 
+.legend .cue::before {
+  width: 0;
+  border: 6px solid transparent;
+  border-right: 0;
+  border-left: 8px solid #fff;
+}
+
 .legend .here::before { border-top-width: 4px; }
 .legend .spare::before { border-top-width: 1px; opacity: 0.45; }
 .legend .forbidden::before { border-top: 2px dotted var(--alarm); }

@@ -19,6 +19,7 @@ pub view TuneMap() {
     <header>
       <h2>"Where the tune can jump"</h2>
       <ul class="legend end" aria-hidden="true">
+        <li class="cue">"cue"</li>
         <li class="here">"in this gap"</li>
         <li class="elsewhere">"in the show"</li>
         <li class="spare">"spare"</li>
