@@ -151,3 +151,11 @@ pub fn use_bar_tool(tab: BrowserTab, bar: Int, tool: Str) {
   tab.click("Bar {bar}")
   tab.click(tool)
 }
+
+// What a gap's panel says that it plays, as in "1–2, 19–21 at 126 bpm".
+pub fn music_in(tab: BrowserTab, gap: Int) -> Text {
+  tab.click("Gap {gap}")
+  facts = tab.texts(css(".facts dd"))
+  route = facts[0].cut_text(": ").1 else panic("it should say how many bars")
+  "{route} at {facts[1].cut(',').0}"
+}

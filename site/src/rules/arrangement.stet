@@ -1,7 +1,7 @@
 // A show, with the music for each of its gaps. Whatever the page draws or plays comes from here.
 import ./fitter { Fitter }
 import ./pace { bar_time }
-import ./promises { acceptable_keeps_promises, has_nearest_tempo, is_acceptable, keeps_promises }
+import ./promises { acceptable_keeps_promises, has_nearest_tempo, keeps_promises, would_do }
 import ./show { Show }
 import ./timeline { Span, Time, max_length }
 import ./tune { Join }
@@ -19,10 +19,10 @@ pub type Arrangement {
 // A version keeps every promise, and a gap goes without one only if none at all would do.
 pub spec fn is_settled(show: Show, gap: Span, found: Version?) -> Bool {
   match found {
-    some(version) => is_acceptable(show, gap, version)
+    some(version) => would_do(show, gap, version)
       and keeps_promises(show, gap, version)
       and has_nearest_tempo(show.pace, gap.end - gap.start, version)
-    none => every version: Version { not is_acceptable(show, gap, version) }
+    none => every version: Version { not would_do(show, gap, version) }
   }
 }
 
@@ -49,7 +49,10 @@ fn fit_gap(show: Show, fitter: Fitter, index: Size) -> Version? {
   proved require fitter.is_for(show)
   claim is_settled(show, show.timeline.gap(index), result)
 
-  found = fitter.fit(show.timeline.gap(index).length())
+  // The ending alone is listed first, so that it wins a tie with a version from the top.
+  length = show.timeline.gap(index).length()
+  var found = fitter.fit(length, [show.tune.ending, 0])
+  if found is none { found = fitter.fit(length, show.tune.entries()) }
   if found is some(version) {
     proof acceptable_keeps_promises(show, index, version)
   }
@@ -87,9 +90,9 @@ pub fn Arrangement.gaps_by_join(self) -> Map<Join, List<Size>> {
 // The nearest lengths, shorter and longer, that would clear a gap's flag. If it's too short for any
 // music, it can be closed up.
 pub fn Arrangement.remedies(self, index: Size) -> List<Time> {
-  length = @gap(index).length()
-  var nearest: List<Time> = [@fitter.shorter_fit(length) else 0]
-  if @fitter.longer_fit(length) is some(longer) { nearest.push(longer) }
+  (length, starts) = (@gap(index).length(), @show.tune.entries())
+  var nearest: List<Time> = [@fitter.shorter_fit(length, starts) else 0]
+  if @fitter.longer_fit(length, starts) is some(longer) { nearest.push(longer) }
   nearest.filter(other => @show.timeline.can_resize_gap(index, other))
 }
 
@@ -99,7 +102,10 @@ pub fn Arrangement.place_for_break(self, index: Size, length: Time) -> Span {
   gap = @gap(index)
   spare = gap.length() - length
   leads = List.filled_by(spare + 1, lead => lead).sorted_by(lead => (2 * lead - spare).abs())
-  fitting = leads.first_where(lead => @fitter.can_fill(lead) and @fitter.can_fill(spare - lead))
+  counts = @fitter.bar_counts(@show.tune.entries())
+  fitting = leads.first_where(
+    lead => @show.pace.can_fill(lead, counts) and @show.pace.can_fill(spare - lead, counts)
+  )
   start = gap.start + (fitting else leads[0])
   Span { start, end: start + length }
 }

@@ -2,7 +2,7 @@ import ../helpers { phrase_show }
 import ./pace { Pace }
 import ./sketch
 import ./timeline { Timeline }
-import ./tune { Join }
+import ./tune { BarIndex, Join }
 
 type Seconds = Int where 0 <= it <= 40
 type SmallBar = Int where 0 <= it < 6
@@ -25,6 +25,22 @@ test "each gap gets a version, is flagged, or is empty" {
   expect arranged.versions.map(version => version?.bars.size else 0) == [0, 6, 0, 12]
   expect arranged.flagged() == [2]
   expect arranged.remedies(2) == [0, 41]
+}
+
+test "a cue is used only if no version from the top would fit" {
+  // Bars 3 to 6 would fill 8.5 s with no splice, and only bars 2 to 6 fill 10.5 s.
+  var show = phrase_show(200, [(85, 95)])
+  show.tune.toggle_mark(2)
+  expect Arrangement(show).flagged() == [1]
+  show.tune.toggle_mark(1)
+  expect Arrangement(show).versions.map(found => found?.bars) == [[0, 3, 4, 5], [1, 2, 3, 4, 5]]
+}
+
+test "the ending alone is still taken over an equally good version from the top" {
+  // One bar or two would leave no more than 3 s of silence, at the written tempo.
+  tune = sketch.tune(["C", "C"], 1)
+  show = Show { tune, pace: Pace { bpm: 120, silence: 30 }, timeline: Timeline(45) }
+  expect Arrangement(show).versions[0]?.bars == [1]
 }
 
 test "a join is listed for each gap that takes it, even after one that's flagged" {
@@ -73,16 +89,20 @@ test "the remedies are the nearest lengths that fit" (
   length: Seconds,
   forbidden: List<(SmallBar, SmallBar)>,
   has_joins: Bool,
+  cue: SmallBar,
 ) {
-  show = Show {
+  var show = Show {
     ..show_with(pace, [], forbidden),
     timeline: Timeline(length * 10 + 10),
     threshold: if has_joins { 0 } else { 100 },
   }
 
+  show.tune.toggle_mark(cue)
+  starts: List<BarIndex> = [0, min(cue, 4), 4]
   fitter = Fitter(show, 1_500)
-  fitting =
-    List.filled_by(1_501, other => Time(other)).filter(other => fitter.fit(other) is not none)
+  fitting = List
+    .filled_by(1_501, other => Time(other))
+    .filter(other => fitter.fit(other, starts) is not none)
   shorter = fitting.last_where(other => other < show.timeline.length)
   longer = fitting.first_where(other => other > show.timeline.length)
   expect Arrangement(show).remedies(0) == [shorter, longer].filter_map(other => other)

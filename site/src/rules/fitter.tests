@@ -13,13 +13,17 @@ fn phrase_twice() -> Show {
   Show { tune, pace: Pace { bpm: 120 }, timeline: Timeline(600), threshold: 90 }
 }
 
+fn fit_from_top(show: Show, gap: Time) -> Version? {
+  Fitter(show, 600).fit(gap, [show.tune.ending, 0])
+}
+
 fn bars_for(show: Show, gap: Time) -> Text? {
-  version = try Fitter(show, 600).fit(gap)
+  version = try fit_from_top(show, gap)
   version.bars.map(bar => "{bar + 1}").join("")
 }
 
 test "the tune is played as written if it fits" {
-  expect Fitter(phrase_twice(), 600).fit(125) == Version { bars: [0, 1, 2, 3, 4, 5], tempo: 12_000 }
+  expect fit_from_top(phrase_twice(), 125) == Version { bars: [0, 1, 2, 3, 4, 5], tempo: 12_000 }
 }
 
 test "bars are skipped for a short gap, and repeated for a long one" {
@@ -41,17 +45,17 @@ test "a forbidden join is replaced by another, until there are none left" {
 
 test "a gap that can't be filled has its nearest lengths that can" {
   fitter = Fitter(phrase_twice(), 600)
-  expect fitter.fit(105) is none
+  expect fitter.fit(105, [0, 5]) is none
 
   // Four bars take 8.33 s at the slowest, and six take 11.54 s at the fastest.
-  expect fitter.shorter_fit(105) == 93 and fitter.longer_fit(105) == 118
-  expect fitter.shorter_fit(10) is none
+  expect fitter.shorter_fit(105, [0, 5]) == 93 and fitter.longer_fit(105, [0, 5]) == 118
+  expect fitter.shorter_fit(10, [0, 5]) is none
 }
 
 test "of two lengths that take as many joins, the one that's nearer the tempo wins" {
   tune = sketch.tune(["C", "C", "C", "C", "C", "C", "C", "C", "G7 G5"], 8)
   show = Show { ..phrase_twice(), tune, pace: Pace { bpm: 120, leeway: 10 } }
-  version = Fitter(show, 600).fit(265) else panic("it should fit")
+  version = fit_from_top(show, 265) else panic("it should fit")
   expect version.bars.size == 13 and version.tempo == 12_000 and version.splices().size == 1
 }
 
@@ -59,7 +63,7 @@ test "a slightly rougher join wins over a large change of tempo" {
   // Thirteen bars would take a seamless repeat of four, but have to go 7% faster.
   tune = sketch.tune(["C", "C", "C", "C", "C", "C", "C", "C", "G7 G5"], 8)
   show = Show { ..phrase_twice(), tune, pace: Pace { bpm: 120, leeway: 10 } }
-  version = Fitter(show, 600).fit(245) else panic("it should fit")
+  version = fit_from_top(show, 245) else panic("it should fit")
   expect version.bars.size == 12 and version.tempo == 12_000
 }
 
@@ -84,8 +88,8 @@ test "a jump may cross the whole of the longest tune, either way" {
   }
 
   fitter = Fitter(Show { ..phrase_twice(), tune, pace: Pace { bpm: 120, leeway: 0 } }, 1_300)
-  expect fitter.fit(45)?.bars == [0, 31]
-  expect fitter.fit(1_265)?.bars == version.run(0, 30) + version.run(0, 31)
+  expect fitter.fit(45, [0, 31])?.bars == [0, 31]
+  expect fitter.fit(1_265, [0, 31])?.bars == version.run(0, 30) + version.run(0, 31)
 }
 
 // A plain model of which version is best. It lists every run of bars that the rules allow, and
@@ -138,6 +142,7 @@ test "the version that's chosen is as good as any that there is" (
   threshold: Percent,
   leeway: Leeway,
   silence: Silence,
+  others: List<Phrase>,
 ) {
   lines = ["C C5 - E5 -", "C C5 - D5 -", "Am C5 - E5 -", "F# . . . . C5 - - -"]
   var tune = sketch.tune(phrases.map(phrase => lines[phrase]), ending + 1)
@@ -145,15 +150,28 @@ test "the version that's chosen is as good as any that there is" (
   show = Show { ..phrase_twice(), tune, threshold, pace: Pace { bpm: 120, leeway, silence } }
   gap = 10 + Sim.below(130)
 
-  // No more than seven bars fit in 14 s.
-  var penalties = List<Int>()
-  for count in 1..=7 {
-    tempo = plain_tempo(show.pace, gap, count) else continue
-    first = if count == 5 - tune.ending { tune.ending } else { 0 }
-    for bars in every_run(show, [first], count) {
-      penalties.push(penalty(show, Version { bars, tempo }))
+  // For each opening, this has the least penalty of any version. No more than seven bars fit in 14
+  // s.
+  var least = List<Int?>()
+  for first in 0..=tune.ending {
+    var penalties = List<Int>()
+    for count in 1..=7 {
+      tempo = plain_tempo(show.pace, gap, count) else continue
+      for bars in every_run(show, [first], count) {
+        penalties.push(penalty(show, Version { bars, tempo }))
+      }
     }
+
+    least.push(penalties.min())
   }
 
-  expect Fitter(show, gap).fit(gap).map(version => penalty(show, version)) == penalties.min()
+  drawn = others.map(bar => BarIndex(bar)).filter(bar => bar <= tune.ending)
+  for starts in [[tune.ending, 0].list(), version.run(0, tune.ending), drawn] {
+    found = Fitter(show, gap).fit(gap, starts)
+    best = starts.filter_map(first => least[first]).min()
+    expect found.map(version => penalty(show, version)) == best
+    if found is some(version) {
+      expect version.bars[0] == starts.first_where(first => least[first] == best)
+    }
+  }
 }

@@ -52,6 +52,12 @@ pub fn Pace.tempo_for(self, gap: Time, count: Size) -> Tempo? {
   @written().clamp(low, high)
 }
 
+// Whether any of these numbers of bars would fill the gap.
+pub fn Pace.can_fill(self, gap: Time, counts: [Size]) -> Bool {
+  most = @most_bars(gap)
+  counts.any(count => 1 <= count <= most and @tempo_for(gap, count) is not none)
+}
+
 // No more bars than this can be played in the gap.
 pub fn Pace.most_bars(self, gap: Time) -> Size {
   claim every count: Size {

@@ -77,14 +77,23 @@ pub spec fn has_nearest_tempo(pace: Pace, gap: Int, version: Version) -> Bool {
   }
 }
 
-// All that it takes for a version to be good enough for a gap.
+// All that it takes for a version to be good enough for a gap, apart from where it opens.
 pub spec fn is_acceptable(show: Show, gap: Span, version: Version) -> Bool {
   (tune, bars) = (show.tune, version.bars)
   bars.size >= 1
-    and bars[0] == (if bars.size == tune.bars.size - tune.ending { tune.ending } else { 0 })
+    and bars[0] <= tune.ending
     and bars[bars.size - 1] == tune.bars.size - 1
     and every i in 1..bars.size { may_follow(tune, show.threshold, bars[i - 1], bars[i]) }
     and fills(show.pace, gap.end - gap.start, bars.size, version.tempo)
+}
+
+// A version opens at bar 1 or at a marked bar before the ending, or is the ending alone.
+pub spec fn may_open(tune: Tune, bar: BarIndex) -> Bool {
+  bar == 0 or bar == tune.ending or (bar < tune.ending and tune.marks.has(bar))
+}
+
+pub spec fn would_do(show: Show, gap: Span, version: Version) -> Bool {
+  is_acceptable(show, gap, version) and may_open(show.tune, version.bars[0])
 }
 
 pub spec fn keeps_promises(show: Show, gap: Span, version: Version) -> Bool {

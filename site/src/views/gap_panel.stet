@@ -73,7 +73,7 @@ view Trouble(index: Size, gap: Span) {
     <Icon name={icons.flag}/>
     <p>
       <b>"This gap can’t be fitted, so it stays silent. "</b>
-      "No run of whole bars fills it and reaches the ending, at {words.tempo_range(@pace)} with the joins that are allowed."
+      "No run of whole bars from a cue fills it and reaches the ending, at {words.tempo_range(@pace)} with the joins that are allowed."
     </p>
   </div>
   <div class="row remedies">

@@ -1,5 +1,5 @@
 import test_tabs { css, open_tab }
-import ../helpers { bars_in, open_phrase_show }
+import ../helpers { bars_in, enter, music_in, open_phrase_show, use_bar_tool }
 
 with test_tabs
 
@@ -44,4 +44,12 @@ test "the warning leads to each flagged gap in turn, and a sliver can be closed"
   tab.click("2 gaps don’t fit")
   tab.click("Close the gap")
   expect tab.count(css(".gap")) == 2 and tab.is_visible("1 gap doesn’t fit")
+}
+
+test "a gap that no version from the top fits opens at a cue, while there's one that will do" {
+  tab = open_tab("/")
+  enter(tab, "Show length", "1:58.7")
+  expect music_in(tab, 4) == "13, 15, 20–21 at 126 bpm"
+  if each(true, false) { use_bar_tool(tab, 13, "Cue") } else { tab.click("Forbid 13 → 15") }
+  expect tab.is_visible("Gap 4, doesn't fit")
 }
