@@ -1,18 +1,62 @@
 // Everything that the person has entered.
 import json { Json }
 import ../sound/band { Band }
+import ./bar { Bar }
 import ./likeness { Percent }
 import ./pace { Pace }
 import ./timeline { Timeline }
-import ./tune { Tune }
+import ./tune { BarIndex, Tune, after_insert, after_remove, max_bars }
 
-// `threshold` is the least smoothness that a jump needs to count as a join.
+// `threshold` is the least smoothness that a jump needs to count as a join. A gap is only ever
+// set to a bar that the tune has.
 pub data Show {
   tune: Tune,
   pace: Pace,
   timeline: Timeline,
   threshold: Percent = 65,
   band: Band = :swing,
-}
+} where timeline.opens_within(tune.bars.size)
 
 pub Show is Json
+
+// A gap that's set to a bar follows it.
+pub fn Show.insert_bar(edit self, index: BarIndex, take bar: Bar) {
+  require index <= @tune.bars.size < max_bars
+  claim @timeline.has_times_and_words_of(old @timeline)
+  claim every gap in 0..=@timeline.breaks.size {
+    match (old @timeline).opening(gap) {
+      :at(chosen) => @timeline.opening(gap) is :at(now)
+        and now == (if chosen < index { chosen } else { chosen + 1 })
+      other => @timeline.opening(gap) == other
+    }
+  }
+
+  @tune.insert(index, bar)
+  for gap in 0..=@timeline.breaks.size {
+    :at(chosen) = @timeline.opening(gap) else continue
+    @timeline.set_opening(gap, :at(after_insert(chosen, index)))
+  }
+}
+
+// A gap that's set to this bar gets the default, and one that's set to another follows it.
+pub fn Show.remove_bar(edit self, index: BarIndex) {
+  require index < @tune.bars.size and @tune.bars.size > 1
+  claim @timeline.has_times_and_words_of(old @timeline)
+  claim every gap in 0..=@timeline.breaks.size {
+    match (old @timeline).opening(gap) {
+      :at(chosen) if chosen == index => @timeline.opening(gap) == :top
+      :at(chosen) => @timeline.opening(gap) is :at(now)
+        and now == (if chosen < index { chosen } else { chosen - 1 })
+      other => @timeline.opening(gap) == other
+    }
+  }
+
+  @tune.remove(index)
+  for gap in 0..=@timeline.breaks.size {
+    :at(chosen) = @timeline.opening(gap) else continue
+    @timeline.set_opening(
+      gap,
+      if chosen == index { :top } else { :at(after_remove(chosen, index)) },
+    )
+  }
+}

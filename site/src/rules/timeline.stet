@@ -1,5 +1,6 @@
 // When the announcer talks, and the gaps that this leaves. Times are in tenths of a second.
 import json { Json }
+import ./opening { Opening }
 
 // A show lasts up to fifteen minutes, so that its recording fits in a browser's memory.
 pub const max_length = 9_000
@@ -9,9 +10,17 @@ pub const shortest_break = 10
 pub type Time = Int where 0 <= it <= max_length
 
 pub data Span { start: Time, end: Time } where start <= end
-pub data Break { start: Time, end: Time, words: Text = "" } where start + shortest_break <= end
 
-pub type Timeline { pub readonly length: Time, pub readonly breaks: List<Break> = [] }
+// A break holds the choice of the gap that follows it. So when one is laid or deleted, it's the gap
+// before it that keeps its choice.
+pub data Break { start: Time, end: Time, words: Text = "", next_opening: Opening = :top }
+  where start + shortest_break <= end
+
+pub type Timeline {
+  pub readonly length: Time,
+  pub readonly breaks: List<Break> = [],
+  first_opening: Opening = :top,
+}
   claim @length >= min_length
   claim every talk in @breaks { talk.end <= @length }
   // The breaks are in order, and the announcer is never booked twice.
@@ -65,6 +74,42 @@ pub fn Timeline.gap(self, index: Size) -> Span {
   }
 }
 
+pub fn Timeline.opening(self, gap: Size) -> Opening {
+  require gap <= @breaks.size
+
+  if gap == 0 { @first_opening } else { @breaks[gap - 1].next_opening }
+}
+
+pub fn Timeline.set_opening(edit self, gap: Size, opening: Opening) {
+  require gap <= @breaks.size
+  claim @has_times_and_words_of(old self) and @opening(gap) == opening
+  claim every other in 0..=@breaks.size {
+    other == gap or @opening(other) == (old self).opening(other)
+  }
+
+  if gap == 0 { @first_opening = opening } else { @breaks[gap - 1].next_opening = opening }
+}
+
+// No gap is set to a bar that a tune of this size doesn't have.
+pub fn Timeline.opens_within(self, bars: Size) -> Bool {
+  @first_opening.is_within(bars) and @breaks.all(talk => talk.next_opening.is_within(bars))
+}
+
+pub spec fn Timeline.has_times_and_words_of(self, before: Timeline) -> Bool {
+  @length == before.length
+    and @breaks.size == before.breaks.size
+    and every i, talk in before.breaks {
+      @breaks[i].start == talk.start
+        and @breaks[i].end == talk.end
+        and @breaks[i].words == talk.words
+    }
+}
+
+spec fn Timeline.has_openings_of(self, before: Timeline) -> Bool {
+  @breaks.size == before.breaks.size
+    and every gap in 0..=@breaks.size { @opening(gap) == before.opening(gap) }
+}
+
 // The index of the gap that has this time in it, or none while the announcer is talking.
 pub fn Timeline.gap_at(self, time: Int) -> Size? {
   for index in 0..=@breaks.size {
@@ -86,6 +131,13 @@ pub fn Timeline.lay(edit self, gap: Size, wanted: Span, words: Str = "") -> Bool
       and @breaks == (old @breaks)[..gap] + [@breaks[gap]] + (old @breaks)[gap..]
   }
 
+  // The part before the new break keeps the gap's choice, and the part after it gets the default.
+  claim if result {
+    @opening(gap + 1) == :top and every i in 0..=old @breaks.size {
+      @opening(if i <= gap { i } else { i + 1 }) == (old self).opening(i)
+    }
+  }
+
   room = @gap(gap)
   if room.length() < shortest_break { return false }
   start = wanted.start.clamp(room.start, room.end - shortest_break)
@@ -98,24 +150,27 @@ pub fn Timeline.remove(edit self, index: Size) {
   require index < @breaks.size
   claim @length == old @length and @breaks == (old @breaks)[..index] + (old @breaks)[index + 1..]
 
+  // Of the two gaps that are merged, the earlier one's choice stays.
+  claim every i in 0..=@breaks.size {
+    @opening(i) == (old self).opening(if i <= index { i } else { i + 1 })
+  }
+
   _ = @breaks.remove(index)
 }
 
 pub fn Timeline.set_words(edit self, index: Size, words: Str) {
   require index < @breaks.size
-  claim @length == old @length
+  claim @length == old @length and @has_openings_of(old self)
   claim @breaks == (old @breaks).with_item_at(index, Break { ..(old @breaks)[index], words })
 
   @breaks[index].words = words
 }
 
-// Nothing differs but the times of one break, so every script is kept.
+// Nothing differs but the times of one break, so every script and every choice is kept.
 spec fn Timeline.only_retimes(self, before: Timeline, index: Size) -> Bool {
-  @length == before.length
-    and @breaks.size == before.breaks.size
-    and every i, talk in before.breaks {
-      if i == index { @breaks[i].words == talk.words } else { @breaks[i] == talk }
-    }
+  @length == before.length and @has_openings_of(before) and every i, talk in before.breaks {
+    if i == index { @breaks[i].words == talk.words } else { @breaks[i] == talk }
+  }
 }
 
 // The next three stop at the break's neighbors, and at the ends of the show.
@@ -145,7 +200,7 @@ pub fn Timeline.set_end(edit self, index: Size, end: Int) {
 
 // The show can't end before its last break does.
 pub fn Timeline.set_length(edit self, length: Int) {
-  claim @breaks == old @breaks
+  claim @breaks == old @breaks and @has_openings_of(old self)
 
   @length = length.clamp(max(@gap(@breaks.size).start, min_length), max_length)
 }
@@ -159,7 +214,7 @@ pub fn Timeline.can_resize_gap(self, index: Size, length: Time) -> Bool {
 // Moves everything after a gap, so that no other gap or break changes its length.
 pub fn Timeline.resize_gap(edit self, index: Size, length: Time) {
   require index <= @breaks.size and @can_resize_gap(index, length)
-  claim @breaks.size == old @breaks.size
+  claim @breaks.size == old @breaks.size and @has_openings_of(old self)
   claim @gap(index).length() == length
   claim every other in 0..=@breaks.size {
     other == index or @gap(other).length() == (old self).gap(other).length()

@@ -46,3 +46,30 @@ test "resizing a gap moves all that comes after it" {
   expect times(timeline) == [(50, 100), (225, 265)] and timeline.length == 325
   expect timeline.can_resize_gap(0, 8_725) and not timeline.can_resize_gap(0, 8_726)
 }
+
+fn openings(timeline: Timeline) -> List<Opening> {
+  List.filled_by(timeline.breaks.size + 1, gap => timeline.opening(gap))
+}
+
+test "a choice stays with its gap through moves, trims and resizes, and while it's empty" {
+  var timeline = two_breaks()
+  for gap in 0..3 { timeline.set_opening(gap, :at(gap)) }
+  timeline.slide(0, 0)
+  timeline.set_start(1, 0)
+  timeline.set_length(0)
+  expect times(timeline) == [(0, 50), (50, 240)] and timeline.length == 240
+  timeline.set_end(1, 200)
+  timeline.resize_gap(1, 70)
+  expect openings(timeline) == [:at(0), :at(1), :at(2)]
+}
+
+test "the earlier part keeps the choice when a gap is split, or when two are merged" {
+  var timeline = two_breaks()
+  for gap in 0..3 { timeline.set_opening(gap, :at(gap)) }
+  _ = timeline.lay(1, Span { start: 140, end: 160 })
+  expect openings(timeline) == [:at(0), :at(1), :top, :at(2)]
+  timeline.remove(0)
+  expect openings(timeline) == [:at(0), :top, :at(2)]
+  timeline.remove(1)
+  expect openings(timeline) == [:at(0), :top]
+}

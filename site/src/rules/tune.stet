@@ -158,10 +158,10 @@ pub fn Tune.remove(edit self, index: BarIndex) {
   @ending = min(after_remove(@ending, index), @bars.size - 1)
 }
 
-fn after_insert(bar: BarIndex, inserted: BarIndex) -> Int {
+pub fn after_insert(bar: BarIndex, inserted: BarIndex) -> Int {
   if bar >= inserted { bar + 1 } else { bar }
 }
 
-fn after_remove(bar: BarIndex, removed: BarIndex) -> BarIndex {
+pub fn after_remove(bar: BarIndex, removed: BarIndex) -> BarIndex {
   if bar > removed { bar - 1 } else { bar }
 }

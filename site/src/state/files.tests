@@ -169,6 +169,8 @@ test "a file is refused if its show breaks a rule" {
     (`"ending":5`, `"ending":6`),
     (`"forbidden":[]`, `"forbidden":[{"from":0,"to":6}]`),
     (`"marks":[]`, `"marks":[6]`),
+    (`"first_opening":"top"`, `"first_opening":{"at":6}`),
+    (`"next_opening":"top"`, `"next_opening":{"at":6}`),
     (`"leeway":4`, `"leeway":11`),
     (`"silence":10`, `"silence":2`),
     (`"first":3,"last":3`, `"first":1,"last":3`),

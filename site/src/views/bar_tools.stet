@@ -128,12 +128,12 @@ fn repeat_phrase() {
 }
 
 fn insert(at: BarIndex, bars: List<Bar>) {
-  studio.change(it => for offset, bar in bars { it.tune.insert(at + offset, bar) })
+  studio.change(it => for offset, bar in bars { it.insert_bar(at + offset, bar) })
   selection.pick_bar(at)
   selection.pick_join(none)
 }
 
 fn remove_bar() {
-  studio.change(it => it.tune.remove(selection.bar))
+  studio.change(it => it.remove_bar(selection.bar))
   selection.pick_join(none)
 }
