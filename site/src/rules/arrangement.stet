@@ -1,10 +1,14 @@
 // A show, with the music for each of its gaps. Whatever the page draws or plays comes from here.
 import ./fitter { Fitter }
+import ./opening { Opening }
 import ./pace { bar_time }
-import ./promises { acceptable_keeps_promises, has_nearest_tempo, keeps_promises, would_do }
+import ./promises {
+  acceptable_keeps_promises, has_nearest_tempo, keeps_promises, last_opening, opens_as_wanted,
+  would_do,
+}
 import ./show { Show }
 import ./timeline { Span, Time, max_length }
-import ./tune { Join }
+import ./tune { BarIndex, Join }
 import ./version { Version }
 
 // `versions` has an item for each gap, which is none if that gap can't be fitted.
@@ -14,15 +18,23 @@ pub type Arrangement {
   fitter: Fitter,
 }
   claim @versions.size == @show.timeline.breaks.size + 1
-  claim every index, version in @versions { is_settled(@show, @show.timeline.gap(index), version) }
+  claim are_settled(@show, @versions)
+
+spec fn are_settled(show: Show, versions: [Version?]) -> Bool {
+  every index, version in versions {
+    is_settled(show, index, last_opening(versions[..index]), version)
+  }
+}
 
 // A version keeps every promise, and a gap goes without one only if none at all would do.
-pub spec fn is_settled(show: Show, gap: Span, found: Version?) -> Bool {
+pub spec fn is_settled(show: Show, index: Size, previous: BarIndex?, found: Version?) -> Bool {
+  gap = show.timeline.gap(index)
   match found {
-    some(version) => would_do(show, gap, version)
+    some(version) => would_do(show, index, version)
+      and opens_as_wanted(show, index, previous, version)
       and keeps_promises(show, gap, version)
       and has_nearest_tempo(show.pace, gap.end - gap.start, version)
-    none => every version: Version { not would_do(show, gap, version) }
+    none => every version: Version { not would_do(show, index, version) }
   }
 }
 
@@ -34,7 +46,13 @@ pub fn Arrangement.new(take show: Show) -> Arrangement {
   claim terminates
 
   fitter = Fitter(show, min(show.timeline.length + lookahead(show), max_length))
-  versions = List.filled_by(show.timeline.breaks.size + 1, index => fit_gap(show, fitter, index))
+  var versions = List<Version?>(), previous: BarIndex? = none
+  for index in 0..=show.timeline.breaks.size {
+    found = fit_gap(show, fitter, index, previous)
+    if found is some(version) { previous = version.bars[0] }
+    versions.push(found)
+  }
+
   Arrangement { show, versions, fitter }
 }
 
@@ -44,15 +62,14 @@ fn lookahead(show: Show) -> Int {
   (show.tune.bars.size * bar_time).ceil_div(show.pace.slowest()) + show.pace.silence
 }
 
-fn fit_gap(show: Show, fitter: Fitter, index: Size) -> Version? {
+fn fit_gap(show: Show, fitter: Fitter, index: Size, previous: BarIndex?) -> Version? {
   require index <= show.timeline.breaks.size and show.timeline.length <= fitter.longest
   proved require fitter.is_for(show)
-  claim is_settled(show, show.timeline.gap(index), result)
+  claim is_settled(show, index, previous, result)
 
-  // The ending alone is listed first, so that it wins a tie with a version from the top.
-  length = show.timeline.gap(index).length()
-  var found = fitter.fit(length, [show.tune.ending, 0])
-  if found is none { found = fitter.fit(length, show.tune.entries()) }
+  (length, opening) = (show.timeline.gap(index).length(), show.timeline.opening(index))
+  var found = fitter.fit(length, opening.preferred(show.tune, previous))
+  if found is none { found = fitter.fit(length, opening.allowed(show.tune)) }
   if found is some(version) {
     proof acceptable_keeps_promises(show, index, version)
   }
@@ -61,6 +78,10 @@ fn fit_gap(show: Show, fitter: Fitter, index: Size) -> Version? {
 }
 
 pub fn Arrangement.gap(self, index: Size) -> Span { @show.timeline.gap(index) }
+
+fn Arrangement.starts(self, index: Size) -> List<BarIndex> {
+  @show.timeline.opening(index).allowed(@show.tune)
+}
 
 // Two breaks that touch leave an empty gap, which needs no music.
 pub fn Arrangement.is_flagged(self, index: Size) -> Bool {
@@ -87,10 +108,10 @@ pub fn Arrangement.gaps_by_join(self) -> Map<Join, List<Size>> {
   gaps
 }
 
-// The nearest lengths, shorter and longer, that would clear a gap's flag. If it's too short for any
-// music, it can be closed up.
+// The nearest lengths, shorter and longer, that would clear a gap's flag under its choice. If no
+// shorter one would, it can be closed up.
 pub fn Arrangement.remedies(self, index: Size) -> List<Time> {
-  (length, starts) = (@gap(index).length(), @show.tune.entries())
+  (length, starts) = (@gap(index).length(), @starts(index))
   var nearest: List<Time> = [@fitter.shorter_fit(length, starts) else 0]
   if @fitter.longer_fit(length, starts) is some(longer) { nearest.push(longer) }
   nearest.filter(other => @show.timeline.can_resize_gap(index, other))
@@ -102,9 +123,10 @@ pub fn Arrangement.place_for_break(self, index: Size, length: Time) -> Span {
   gap = @gap(index)
   spare = gap.length() - length
   leads = List.filled_by(spare + 1, lead => lead).sorted_by(lead => (2 * lead - spare).abs())
-  counts = @fitter.bar_counts(@show.tune.entries())
+  before = @fitter.bar_counts(@starts(index))
+  after = @fitter.bar_counts(Opening.top.allowed(@show.tune))
   fitting = leads.first_where(
-    lead => @show.pace.can_fill(lead, counts) and @show.pace.can_fill(spare - lead, counts)
+    lead => @show.pace.can_fill(lead, before) and @show.pace.can_fill(spare - lead, after)
   )
   start = gap.start + (fitting else leads[0])
   Span { start, end: start + length }

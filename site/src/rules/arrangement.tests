@@ -43,6 +43,35 @@ test "the ending alone is still taken over an equally good version from the top"
   expect Arrangement(show).versions[0]?.bars == [1]
 }
 
+fn first_bars(show: Show) -> List<BarIndex?> {
+  Arrangement(show).versions.map(found => found.map(version => version.bars[0]))
+}
+
+test "somewhere new looks back past flagged and empty gaps, and with none acts as from the top" {
+  // The gaps are a sliver, 8.5 s, a sliver, nothing and 8.5 s. Bar 3 would need no splice.
+  var show = phrase_show(220, [(5, 15), (100, 110), (115, 125), (125, 135)])
+  show.tune.toggle_mark(2)
+  for gap in 0..5 { show.timeline.set_opening(gap, :somewhere_new) }
+  expect first_bars(show) == [none, 0, none, none, 2]
+}
+
+test "somewhere new falls back on the same bar only if that's a cue or the ending's first" {
+  // Only bars 2 to 6 fill 10.5 s, and only the ending fills 2.5 s.
+  var show = phrase_show(290, [(105, 115), (220, 230), (255, 265)])
+  show.timeline.set_opening(0, :at(1))
+  for gap in 1..4 { show.timeline.set_opening(gap, :somewhere_new) }
+  expect first_bars(show) == [1, none, 5, 5]
+  show.tune.toggle_mark(1)
+  expect first_bars(show) == [1, 1, 5, 5]
+}
+
+test "a break is placed so that the part before it fits under the gap's choice" {
+  var show = phrase_show(200, [])
+  show.timeline.set_opening(0, :at(1))
+  _ = show.timeline.lay(0, Arrangement(show).place_for_break(0, 10))
+  expect first_bars(show) == [1, 0]
+}
+
 test "a join is listed for each gap that takes it, even after one that's flagged" {
   // The gaps have 1, 4, 5, 6, then a flag, then 1, 2, 3, 2, 3, 4, 5, 6, and then the first again.
   arranged = Arrangement(phrase_show(370, [(85, 95), (100, 110), (275, 285)]))
@@ -55,8 +84,14 @@ test "a remedy makes its gap fit, and leaves the others as they were" (
   pace: Pace,
   breaks: [(Seconds, Seconds); 3],
   forbidden: List<(SmallBar, SmallBar)>,
+  chosen: [SmallBar?; 4],
 ) {
-  before = Arrangement(show_with(pace, breaks, forbidden))
+  var drawn = show_with(pace, breaks, forbidden)
+  for gap in 0..=drawn.timeline.breaks.size {
+    if chosen[gap] is some(bar) { drawn.timeline.set_opening(gap, :at(bar)) }
+  }
+
+  before = Arrangement(drawn)
   for index in 0..before.versions.size {
     if not before.is_flagged(index) { continue }
     for length in before.remedies(index) {
@@ -90,6 +125,7 @@ test "the remedies are the nearest lengths that fit" (
   forbidden: List<(SmallBar, SmallBar)>,
   has_joins: Bool,
   cue: SmallBar,
+  chosen: SmallBar?,
 ) {
   var show = Show {
     ..show_with(pace, [], forbidden),
@@ -98,7 +134,12 @@ test "the remedies are the nearest lengths that fit" (
   }
 
   show.tune.toggle_mark(cue)
-  starts: List<BarIndex> = [0, min(cue, 4), 4]
+  var starts: List<BarIndex> = [0, min(cue, 4), 4]
+  if chosen is some(bar) {
+    show.timeline.set_opening(0, :at(bar))
+    starts = if bar <= 4 { [bar] } else { [] }
+  }
+
   fitter = Fitter(show, 1_500)
   fitting = List
     .filled_by(1_501, other => Time(other))

@@ -1,8 +1,10 @@
 import sim { Sim }
+import ./arrangement { Arrangement }
 import ./likeness { Percent, smoothness }
+import ./opening { Opening }
 import ./pace { Leeway, Silence }
 import ./sketch
-import ./timeline { Timeline }
+import ./timeline { Span, Timeline }
 import ./tune { Join }
 
 // Two copies of a two-bar phrase, then a bar that's like no other, and a one-bar ending. Each bar
@@ -133,6 +135,27 @@ fn plain_tempo(pace: Pace, gap: Int, count: Int) -> Tempo? {
   none
 }
 
+// For each opening, the least penalty of any version. No more than seven bars fit in 14 s.
+fn least_penalties(show: Show, gap: Int) -> List<Int?> {
+  var least = List<Int?>()
+  tempos = List.filled_by(7, i => plain_tempo(show.pace, gap, i + 1))
+  for first in 0..=show.tune.ending {
+    var penalties = List<Int>()
+    for count in 1..=7 {
+      tempo = tempos[count - 1] else continue
+      for bars in every_run(show, [first], count) {
+        penalties.push(penalty(show, Version { bars, tempo }))
+      }
+    }
+
+    least.push(penalties.min())
+  }
+
+  least
+}
+
+const lines = ["C C5 - E5 -", "C C5 - D5 -", "Am C5 - E5 -", "F# . . . . C5 - - -"]
+
 type Phrase = Int where 0 <= it < 4
 
 test "the version that's chosen is as good as any that there is" (
@@ -144,27 +167,12 @@ test "the version that's chosen is as good as any that there is" (
   silence: Silence,
   others: List<Phrase>,
 ) {
-  lines = ["C C5 - E5 -", "C C5 - D5 -", "Am C5 - E5 -", "F# . . . . C5 - - -"]
   var tune = sketch.tune(phrases.map(phrase => lines[phrase]), ending + 1)
   for (from, to) in forbidden { tune.forbid(Join { from, to }) }
   show = Show { ..phrase_twice(), tune, threshold, pace: Pace { bpm: 120, leeway, silence } }
   gap = 10 + Sim.below(130)
 
-  // For each opening, this has the least penalty of any version. No more than seven bars fit in 14
-  // s.
-  var least = List<Int?>()
-  for first in 0..=tune.ending {
-    var penalties = List<Int>()
-    for count in 1..=7 {
-      tempo = plain_tempo(show.pace, gap, count) else continue
-      for bars in every_run(show, [first], count) {
-        penalties.push(penalty(show, Version { bars, tempo }))
-      }
-    }
-
-    least.push(penalties.min())
-  }
-
+  least = least_penalties(show, gap)
   drawn = others.map(bar => BarIndex(bar)).filter(bar => bar <= tune.ending)
   for starts in [[tune.ending, 0].list(), version.run(0, tune.ending), drawn] {
     found = Fitter(show, gap).fit(gap, starts)
@@ -173,5 +181,60 @@ test "the version that's chosen is as good as any that there is" (
     if found is some(version) {
       expect version.bars[0] == starts.first_where(first => least[first] == best)
     }
+  }
+}
+
+// Of these bars, the earliest whose version is as good as any other's.
+fn best_of(least: [Int?], bars: [Int]) -> Int? {
+  lowest = try bars.filter_map(bar => least[bar]).min()
+  bars.filter(bar => least[bar] == lowest).min()
+}
+
+// Where a gap opens, as README.md says under "Where a version opens".
+fn plain_opening(show: Show, opening: Opening, previous: Int?, least: [Int?]) -> Int? {
+  ending = Int(show.tune.ending)
+  cues = [0] + show.tune.marks.map(mark => Int(mark)).filter(mark => mark < ending)
+  if opening is :at(bar) {
+    return if bar <= ending { best_of(least, [bar]) } else { none }
+  }
+
+  if opening == :somewhere_new and previous is some(used) {
+    if best_of(least, (cues + [ending]).filter(bar => bar != used)) is some(bar) { return bar }
+    return if cues.has(used) or used == ending { best_of(least, [used]) } else { none }
+  }
+
+  match best_of(least, [0, ending]) {
+    some(bar) => if least[bar] == least[ending] { ending } else { bar }
+    none => best_of(least, cues)
+  }
+}
+
+test "each gap opens where a plain reading of its choice says" (
+  phrases: [Phrase; 5],
+  threshold: Percent,
+  leeway: Leeway,
+  silence: Silence,
+) {
+  var tune = sketch.tune(phrases.map(phrase => lines[phrase]), 1 + Sim.below(4))
+  for _ in 0..3 { tune.toggle_mark(Sim.below(5)) }
+  var timeline = Timeline(900), start = 0
+  for gap in 0..6 {
+    end = start + Sim.below(125)
+    _ = timeline.lay(gap, Span { start: end, end: end + 10 })
+    choices: List<Opening> = [:top, :somewhere_new, :somewhere_new, :at(Sim.below(5))]
+    timeline.set_opening(gap, choices[Sim.below(4)])
+    start = end + 10
+  }
+
+  timeline.set_length(start)
+  show = Show { tune, timeline, threshold, pace: Pace { bpm: 120, leeway, silence } }
+  var previous: Int? = none
+  for gap, found in Arrangement(show).versions {
+    least = least_penalties(show, timeline.gap(gap).length())
+    wanted = plain_opening(show, timeline.opening(gap), previous, least)
+    expect found.map(version => Int(version.bars[0])) == wanted
+    bar = wanted else continue
+    expect found.map(version => penalty(show, version)) == least[bar]
+    previous = bar
   }
 }

@@ -3,6 +3,7 @@
 // These borrow no function or constant from the search, or a slip there would move the promise
 // along with it. The one exception is `smoothness`, which is what a join's score means.
 import ./likeness { Percent, smoothness }
+import ./opening { Opening }
 import ./pace { Pace, Tempo }
 import ./show { Show }
 import ./timeline { Span, Time }
@@ -87,13 +88,42 @@ pub spec fn is_acceptable(show: Show, gap: Span, version: Version) -> Bool {
     and fills(show.pace, gap.end - gap.start, bars.size, version.tempo)
 }
 
-// A version opens at bar 1 or at a marked bar before the ending, or is the ending alone.
-pub spec fn may_open(tune: Tune, bar: BarIndex) -> Bool {
-  bar == 0 or bar == tune.ending or (bar < tune.ending and tune.marks.has(bar))
+// A gap that's set to a bar opens there. Any other opens at bar 1 or at a marked bar before the
+// ending, or has the ending alone.
+pub spec fn may_open(tune: Tune, opening: Opening, bar: BarIndex) -> Bool {
+  match opening {
+    :at(chosen) => bar == chosen
+    else => bar == 0 or bar == tune.ending or (bar < tune.ending and tune.marks.has(bar))
+  }
 }
 
-pub spec fn would_do(show: Show, gap: Span, version: Version) -> Bool {
-  is_acceptable(show, gap, version) and may_open(show.tune, version.bars[0])
+// Whether this version could be played in the gap that has this index.
+pub spec fn would_do(show: Show, index: Size, version: Version) -> Bool {
+  is_acceptable(show, show.timeline.gap(index), version)
+    and may_open(show.tune, show.timeline.opening(index), version.bars[0])
+}
+
+// Where the last of these gaps that has music opens.
+pub spec fn last_opening(versions: [Version?]) -> BarIndex? {
+  if versions.is_empty() { return none }
+  match versions[versions.size - 1] {
+    some(version) => version.bars.first()
+    none => last_opening(versions[..versions.size - 1])
+  }
+}
+
+// What a choice asks for, and goes without only if it must.
+pub spec fn is_wanted(tune: Tune, opening: Opening, previous: BarIndex?, bar: BarIndex) -> Bool {
+  if opening is :at(chosen) { return bar == chosen }
+  if opening == :somewhere_new and previous is some(used) { return bar != used }
+  bar == 0 or bar == tune.ending
+}
+
+pub spec fn opens_as_wanted(show: Show, index: Size, previous: BarIndex?, version: Version) -> Bool {
+  opening = show.timeline.opening(index)
+  is_wanted(show.tune, opening, previous, version.bars[0]) or every other: Version {
+    not (would_do(show, index, other) and is_wanted(show.tune, opening, previous, other.bars[0]))
+  }
 }
 
 pub spec fn keeps_promises(show: Show, gap: Span, version: Version) -> Bool {

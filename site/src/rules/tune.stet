@@ -55,11 +55,6 @@ pub fn Tune.mark_ending(edit self, index: BarIndex) {
 // The first bar is always a cue, and a mark that the ending covers isn't one.
 pub fn Tune.is_cue(self, bar: BarIndex) -> Bool { bar == 0 or (bar < @ending and @marks.has(bar)) }
 
-// The cues, and then the ending's first bar.
-pub fn Tune.entries(self) -> List<BarIndex> {
-  List.filled_by(@ending + 1, bar => BarIndex(bar)).filter(bar => @is_cue(bar) or bar == @ending)
-}
-
 pub fn Tune.toggle_mark(edit self, index: BarIndex) {
   require index < @bars.size
   claim every bar: BarIndex { (@marks.has(bar) != (old @marks).has(bar)) == (bar == index) }
