@@ -120,6 +120,7 @@ pub type Change =
   | chord
   | ending
   | cue
+  | opening
   | tempo
   | roughest
   | band
@@ -134,6 +135,7 @@ pub fn make_change(tab: BrowserTab, change: Change) {
     :chord => tab.type("Chord of bar 1", "A")
     :ending => tab.click("Start the ending here")
     :cue => use_bar_tool(tab, 2, "Cue")
+    :opening => tab.type("Opening", "Somewhere new")
     :tempo => tab.type("Tempo", "121")
     :roughest => tab.type("Roughest join", "100")
     :band => tab.type("Band", "Music box")
@@ -158,4 +160,19 @@ pub fn music_in(tab: BrowserTab, gap: Int) -> Text {
   facts = tab.texts(css(".facts dd"))
   route = facts[0].cut_text(": ").1 else panic("it should say how many bars")
   "{route} at {facts[1].cut(',').0}"
+}
+
+// Picks a gap on the timeline, whether or not it's flagged.
+pub fn pick_gap(tab: BrowserTab, gap: Int) {
+  tab.click(css(".gap:is([aria-label='Gap {gap}'], [aria-label^='Gap {gap},'])"))
+}
+
+pub fn choose_opening(tab: BrowserTab, gap: Int, opening: Str) {
+  pick_gap(tab, gap)
+  tab.type("Opening", opening)
+}
+
+pub fn opening_of(tab: BrowserTab, gap: Int) -> Text {
+  pick_gap(tab, gap)
+  tab.value("Opening")
 }

@@ -119,7 +119,12 @@ pub spec fn is_wanted(tune: Tune, opening: Opening, previous: BarIndex?, bar: Ba
   bar == 0 or bar == tune.ending
 }
 
-pub spec fn opens_as_wanted(show: Show, index: Size, previous: BarIndex?, version: Version) -> Bool {
+pub spec fn opens_as_wanted(
+  show: Show,
+  index: Size,
+  previous: BarIndex?,
+  version: Version,
+) -> Bool {
   opening = show.timeline.opening(index)
   is_wanted(show.tune, opening, previous, version.bars[0]) or every other: Version {
     not (would_do(show, index, other) and is_wanted(show.tune, opening, previous, other.bars[0]))

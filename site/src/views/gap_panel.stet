@@ -1,5 +1,6 @@
 // What's played in one gap, or why nothing can be.
 import icons { Icon }
+import ../rules/opening { Opening }
 import ../rules/timeline { Span }
 import ../rules/version { Version }
 import ../state/player
@@ -25,6 +26,7 @@ pub view GapPanel(index: Size) {
         <Icon name={icons.play}/>
       </button>
     </header>
+    <OpeningField index={index}/>
     if studio.arranged.versions[index] is some(version) {
       <Facts gap={@gap} version={version}/>
       <Splices version={version}/>
@@ -34,6 +36,35 @@ pub view GapPanel(index: Size) {
       <p class="hint">"There’s no room here, so no music is needed."</p>
     }
   </section>
+}
+
+view OpeningField(index: Size) {
+  live chosen = studio.timeline.opening(index)
+  live choices = choices_with(@chosen)
+
+  fn pick(name: Str) {
+    opening = @choices.first_where(choice => words.opening_name(choice) == name) else return
+    set_opening(index, opening)
+  }
+
+  <label>
+    "Opening"
+    <select value={words.opening_name(@chosen)} on.change={pick(value)}>
+      for name in @choices.map(words.opening_name) { <option value={name}>{name}</option> }
+    </select>
+  </label>
+}
+
+// A bar inside the ending is listed only while it's the one that's chosen.
+fn choices_with(chosen: Opening) -> List<Opening> {
+  var choices: List<Opening> = [:top, :somewhere_new]
+  for bar in 0..=studio.tune.ending { choices.push(:at(bar)) }
+  if not choices.has(chosen) { choices.push(chosen) }
+  choices
+}
+
+fn set_opening(index: Size, opening: Opening) {
+  studio.change(it => it.timeline.set_opening(index, opening))
 }
 
 view Facts(gap: Span, version: Version) {
@@ -67,13 +98,19 @@ view Splices(version: Version) {
 }
 
 view Trouble(index: Size, gap: Span) {
-  live pace = studio.show.pace
+  live opening = studio.timeline.opening(index)
+  live origin = if @opening is :at(bar) { "bar {bar + 1}" } else { "a cue" }
+  live covered = if @opening is :at(bar) and bar > studio.tune.ending { some(bar) } else { none }
 
   <div class="trouble">
     <Icon name={icons.flag}/>
     <p>
       <b>"This gap can’t be fitted, so it stays silent. "</b>
-      "No run of whole bars from a cue fills it and reaches the ending, at {words.tempo_range(@pace)} with the joins that are allowed."
+      if @covered is some(bar) {
+        "Bar {bar + 1} is inside the ending, which is always played whole. Choose another opening, or start the ending later."
+      } else {
+        "No run of whole bars from {@origin} fills it and reaches the ending, at {words.tempo_range(studio.show.pace)} with the joins that are allowed."
+      }
     </p>
   </div>
   <div class="row remedies">
@@ -89,7 +126,9 @@ view Trouble(index: Size, gap: Span) {
       </button>
     }
   </div>
-  <p class="hint">
-    "Resizing it moves all that comes after. You could also give the tempo more leeway, or let in rougher joins."
-  </p>
+  if @covered is none {
+    <p class="hint">
+      "Resizing it moves all that comes after. You could also give the tempo more leeway, or let in rougher joins."
+    </p>
+  }
 }

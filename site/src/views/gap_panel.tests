@@ -1,5 +1,7 @@
 import test_tabs { css, open_tab }
-import ../helpers { bars_in, enter, music_in, open_phrase_show, use_bar_tool }
+import ../helpers {
+  bars_in, choose_opening, cues_in, enter, music_in, open_phrase_show, opening_of, use_bar_tool,
+}
 
 with test_tabs
 
@@ -52,4 +54,82 @@ test "a gap that no version from the top fits opens at a cue, while there's one 
   expect music_in(tab, 4) == "13, 15, 20–21 at 126 bpm"
   if each(true, false) { use_bar_tool(tab, 13, "Cue") } else { tab.click("Forbid 13 → 15") }
   expect tab.is_visible("Gap 4, doesn't fit")
+}
+
+test "a gap plays from the top although a cue would be smoother, until it's set to somewhere new" {
+  tab = open_tab("/")
+  expect [1, 2, 3, 4].map(gap => music_in(tab, gap)) == [
+    "1–5, 18–21 at 126 bpm",
+    "1–4, 1–21 at 128.21 bpm",
+    "1–4, 1–5, 18–21 at 124.80 bpm",
+    "20–21 at 126 bpm",
+  ]
+
+  enter(tab, "Show length", "2:00.5")
+  expect music_in(tab, 4) == "1–2, 19–21 at 126 bpm" and tab.value("Opening") == "From the top"
+  tab.type("Opening", "Somewhere new")
+  expect music_in(tab, 4) == "17–21 at 126 bpm"
+}
+
+test "gaps that are set to somewhere new each open away from the one before" {
+  tab = open_tab("/")
+  for gap in 1..=4 { choose_opening(tab, gap, "Somewhere new") }
+  expect tab.texts(css(".gap .block:first-child")) == ["1", "9", "5", "20"]
+  expect music_in(tab, 3) == "5–15, 20–21 at 124.80 bpm"
+  choose_opening(tab, 2, "From the top")
+  expect music_in(tab, 3) == "9–21 at 124.80 bpm"
+}
+
+test "the timeline tags each gap that isn't on the default, even if it's flagged" {
+  tab = open_tab("/")
+  expect tab.count(css(".choice")) == 0 and tab.attribute("Gap 2", "aria-description") is none
+  choose_opening(tab, 2, "Somewhere new")
+  choose_opening(tab, 4, "At bar 9")
+  tab.reload()
+  expect tab.texts(css(".choice")) == ["new", "at 9"]
+    and tab.texts(css(".flagged .choice")) == ["at 9"]
+  expect tab.attribute("Gap 2", "aria-description") == "Somewhere new"
+}
+
+test "a choice stays with its gap as breaks are laid and deleted" {
+  tab = open_tab("/")
+  choose_opening(tab, 3, "At bar 9")
+  expect music_in(tab, 3) == "9–21 at 124.80 bpm"
+  tab.click("Add a break")
+  expect opening_of(tab, 3) == "At bar 9" and opening_of(tab, 4) == "From the top"
+  tab.press_in("Break 3", "delete")
+  tab.press_in("Break 1", "delete")
+  expect opening_of(tab, 2) == "At bar 9" and music_in(tab, 2) == "9–21 at 124.80 bpm"
+}
+
+test "a choice and the marks follow their bars, and one undo brings back a deleted bar's" {
+  tab = open_tab("/")
+  choose_opening(tab, 3, "At bar 9")
+  use_bar_tool(tab, 2, "Add a bar")
+  expect tab.value("Opening") == "At bar 10" and cues_in(tab) == "1 6 10 14 18"
+  use_bar_tool(tab, 10, "Delete bar")
+  expect tab.value("Opening") == "From the top" and cues_in(tab) == "1 6 13 17"
+  tab.click("Undo")
+  expect tab.value("Opening") == "At bar 10" and cues_in(tab) == "1 6 10 14 18"
+  expect tab.count(css(".tile")) == 22
+}
+
+test "a gap that's set to a bar inside the ending says so, and keeps its choice" {
+  tab = open_tab("/")
+  choose_opening(tab, 3, "At bar 9")
+  expect tab.texts(css(".gap-panel option")).last() == "At bar 20"
+  use_bar_tool(tab, 8, "Start the ending here")
+  expect tab.is_visible("Gap 3, doesn't fit") and tab.value("Opening") == "At bar 9"
+  expect tab.has_text(css(".trouble"), "Bar 9 is inside the ending")
+  use_bar_tool(tab, 9, "Start the ending here")
+  expect music_in(tab, 3) == "9–21 at 124.80 bpm"
+  use_bar_tool(tab, 20, "Start the ending here")
+  expect music_in(tab, 3) == "9–21 at 124.80 bpm" and cues_in(tab) == "1 5 9 13 17"
+}
+
+test "a gap that's set to the ending's first bar follows it past the last bar that was listed" {
+  tab = open_tab("/")
+  choose_opening(tab, 4, "At bar 20")
+  use_bar_tool(tab, 2, "Add a bar")
+  expect tab.value("Opening") == "At bar 21" and music_in(tab, 4) == "21–22 at 126 bpm"
 }

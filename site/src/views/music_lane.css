@@ -55,6 +55,22 @@
 
 .splice.repeat { border-color: var(--repeat); }
 
+.choice {
+  position: absolute;
+  bottom: 0;
+  left: 0;
+  max-width: 100%;
+  padding-inline: 0.25rem;
+  overflow: hidden;
+  border-radius: 0 4px;
+  background: var(--ink);
+  color: var(--gold);
+  font-size: 0.66rem;
+  font-weight: 600;
+  line-height: 1.3;
+  white-space: nowrap;
+}
+
 .gap.flagged {
   background: repeating-linear-gradient(135deg, #57211d 0 6px, #3b1917 6px 12px);
   box-shadow: inset 0 0 0 1px var(--alarm);

@@ -6,6 +6,7 @@ import ../rules/version { Version }
 import ../state/selection
 import ../state/studio
 import ./colors { bar_hue }
+import ./words
 
 pub view MusicLane() {
   <div class="music-lane" role="group" aria-label="Music">
@@ -19,6 +20,7 @@ pub view MusicLane() {
 
 view Gap(index: Size, gap: Span, version: Version?) {
   live percent = 100.0 / F64(studio.timeline.length)
+  live opening = studio.timeline.opening(index)
 
   <button
     class="plain gap"
@@ -26,12 +28,18 @@ view Gap(index: Size, gap: Span, version: Version?) {
     style.left="{F64(gap.start) * @percent}%"
     style.width="{F64(gap.length()) * @percent}%"
     aria-label={if version is none { "Gap {index + 1}, doesn't fit" } else { "Gap {index + 1}" }}
+    aria-description={if @opening == :top { none } else { words.opening_name(@opening) }}
     aria-pressed={selection.part == :gap(index)}
     on.click={selection.pick_part(:gap(index))}
   >
     match version {
       some(music) => <Bars gap={gap} version={music}/>
       none => <span class="flag"><Icon name={icons.flag}/><span>"Doesn't fit"</span></span>
+    }
+    match @opening {
+      :top => {}
+      :somewhere_new => <span class="choice">"new"</span>
+      :at(bar) => <span class="choice">"at {bar + 1}"</span>
     }
   </button>
 }

@@ -1,4 +1,5 @@
 // How times, tempos and joins are put into words.
+import ../rules/opening { Opening }
 import ../rules/pace { Pace, Tempo }
 import ../rules/tune { Join, Tune }
 import ../rules/version { Version }
@@ -32,6 +33,14 @@ pub fn join_name(join: Join) -> Text { "{join.from + 1} → {join.to + 1}" }
 pub fn join_effect(join: Join) -> Text {
   bars = join.span().with_noun("bar", "bars")
   if join.is_repeat() { "Repeats {bars}" } else { "Skips {bars}" }
+}
+
+pub fn opening_name(opening: Opening) -> Text {
+  match opening {
+    :top => "From the top"
+    :somewhere_new => "Somewhere new"
+    :at(bar) => "At bar {bar + 1}"
+  }
 }
 
 pub fn bar_range(first: Int, last: Int) -> Text {
