@@ -134,7 +134,7 @@ pub fn make_change(tab: BrowserTab, change: Change) {
     :melody => tab.click("Clear")
     :chord => tab.type("Chord of bar 1", "A")
     :ending => tab.click("Start the ending here")
-    :cue => use_bar_tool(tab, 2, "Cue")
+    :cue => use_bar_tool(tab, 2, "Mark as a cue")
     :opening => tab.type("Opening", "Somewhere new")
     :tempo => tab.type("Tempo", "121")
     :roughest => tab.type("Roughest join", "100")

@@ -25,11 +25,17 @@ pub view BarTools() {
     </button>
     <button
       class="small"
-      aria-pressed={studio.tune.is_cue(@index)}
       disabled={@index == 0 or @index >= studio.tune.ending}
       on.click={studio.change(it => it.tune.toggle_mark(@index))}
     >
-      <Icon name={icons.log_in}/>"Cue"
+      <Icon name={icons.log_in}/>
+      if @index == 0 {
+        "Always a cue"
+      } else if studio.tune.marks.has(@index) {
+        "Unmark the cue"
+      } else {
+        "Mark as a cue"
+      }
     </button>
     <button
       class="small"

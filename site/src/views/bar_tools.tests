@@ -105,11 +105,11 @@ test "a cue is marked and unmarked by keyboard, undone, and kept over a reload" 
   tab = open_tab("/")
   expect cues_in(tab) == "1 5 9 13 17" and tab.attribute("Bar 5", "aria-description") == "Cue"
   tab.press_in("Bar 3", "enter")
-  tab.press_in("Cue", "enter")
+  tab.press_in("Mark as a cue", "enter")
   expect cues_in(tab) == "1 3 5 9 13 17"
-  expect tab.is_focused("Cue") and tab.attribute("Cue", "aria-pressed") == "true"
-  use_bar_tool(tab, 9, "Cue")
-  expect cues_in(tab) == "1 3 5 13 17" and tab.attribute("Cue", "aria-pressed") == "false"
+  expect tab.is_focused("Unmark the cue")
+  use_bar_tool(tab, 9, "Unmark the cue")
+  expect cues_in(tab) == "1 3 5 13 17" and tab.is_visible("Mark as a cue")
   tab.click("Undo")
   tab.reload()
   expect cues_in(tab) == "1 3 5 9 13 17"
@@ -117,9 +117,10 @@ test "a cue is marked and unmarked by keyboard, undone, and kept over a reload" 
 
 test "bar 1 is always a cue, and no bar of the ending can be made one" {
   tab = open_tab("/")
-  for (bar, is_fixed) in [(1, true), (2, false), (19, false), (20, true), (21, true)] {
+  expect tab.is_disabled("Always a cue")
+  for (bar, is_fixed) in [(2, false), (19, false), (20, true), (21, true)] {
     tab.click("Bar {bar}")
-    expect tab.is_disabled("Cue") == is_fixed
+    expect tab.is_disabled("Mark as a cue") == is_fixed
   }
 
   use_bar_tool(tab, 1, "Delete bar")

@@ -52,7 +52,12 @@ test "a gap that no version from the top fits opens at a cue, while there's one 
   tab = open_tab("/")
   enter(tab, "Show length", "1:58.7")
   expect music_in(tab, 4) == "13, 15, 20–21 at 126 bpm"
-  if each(true, false) { use_bar_tool(tab, 13, "Cue") } else { tab.click("Forbid 13 → 15") }
+  if each(true, false) {
+    use_bar_tool(tab, 13, "Unmark the cue")
+  } else {
+    tab.click("Forbid 13 → 15")
+  }
+
   expect tab.is_visible("Gap 4, doesn't fit")
 }
 
