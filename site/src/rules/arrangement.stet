@@ -3,13 +3,13 @@ import ./fitter { Fitter }
 import ./opening { Opening }
 import ./pace { bar_time }
 import ./promises {
-  acceptable_keeps_promises, has_nearest_tempo, keeps_promises, last_opening, opens_as_wanted,
+  acceptable_keeps_promises, has_nearest_tempo, is_acceptable, keeps_promises, last_opening, opens_as_wanted,
   would_do,
 }
 import ./show { Show }
 import ./timeline { Span, Time, max_length }
 import ./tune { BarIndex, Join }
-import ./version { Version }
+import ./version { Version, run }
 
 // `versions` has an item for each gap, which is none if that gap can't be fitted.
 pub type Arrangement {
@@ -19,6 +19,7 @@ pub type Arrangement {
 }
   claim @versions.size == @show.timeline.breaks.size + 1
   claim are_settled(@show, @versions)
+  claim @fitter.is_for(@show) and @show.timeline.length <= @fitter.longest
 
 spec fn are_settled(show: Show, versions: [Version?]) -> Bool {
   every index, version in versions {
@@ -115,6 +116,17 @@ pub fn Arrangement.remedies(self, index: Size) -> List<Time> {
   var nearest: List<Time> = [@fitter.shorter_fit(length, starts) else 0]
   if @fitter.longer_fit(length, starts) is some(longer) { nearest.push(longer) }
   nearest.filter(other => @show.timeline.can_resize_gap(index, other))
+}
+
+// The best version that would fit a gap as it is, from any bar at all and whatever its choice.
+pub fn Arrangement.best_from_any_bar(self, index: Size) -> Version? {
+  require index < @versions.size
+  claim match result {
+    some(version) => is_acceptable(@show, @show.timeline.gap(index), version)
+    none => every version: Version { not is_acceptable(@show, @show.timeline.gap(index), version) }
+  }
+
+  @fitter.fit(@gap(index).length(), run(0, @show.tune.ending))
 }
 
 // Where to put a break of this length in a gap: near its middle, with music that fits on both sides

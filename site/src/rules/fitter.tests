@@ -229,10 +229,13 @@ test "each gap opens where a plain reading of its choice says" (
   timeline.set_length(start)
   show = Show { tune, timeline, threshold, pace: Pace { bpm: 120, leeway, silence } }
   var previous: Int? = none
-  for gap, found in Arrangement(show).versions {
+  arranged = Arrangement(show)
+  for gap, found in arranged.versions {
     least = least_penalties(show, timeline.gap(gap).length())
     wanted = plain_opening(show, timeline.opening(gap), previous, least)
     expect found.map(version => Int(version.bars[0])) == wanted
+    expect arranged.best_from_any_bar(gap).map(version => Int(version.bars[0]))
+      == best_of(least, List.filled_by(least.size, bar => bar))
     bar = wanted else continue
     expect found.map(version => penalty(show, version)) == least[bar]
     previous = bar

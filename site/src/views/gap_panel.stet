@@ -125,6 +125,11 @@ view Trouble(index: Size, gap: Span) {
         }
       </button>
     }
+    if studio.arranged.best_from_any_bar(index) is some(version) {
+      <button class="small" on.click={set_opening(index, :at(version.bars[0]))}>
+        "Open at bar {version.bars[0] + 1}"
+      </button>
+    }
   </div>
   if @covered is none {
     <p class="hint">

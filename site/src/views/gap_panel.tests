@@ -1,6 +1,8 @@
-import test_tabs { css, open_tab }
+import json
+import test_tabs { css, open_blank_tab, open_tab, wait }
 import ../helpers {
-  bars_in, choose_opening, cues_in, enter, music_in, open_phrase_show, opening_of, use_bar_tool,
+  bars_in, choose_opening, cues_in, enter, music_in, open_phrase_show, opening_of, pick_gap,
+  saved_show, use_bar_tool,
 }
 
 with test_tabs
@@ -30,7 +32,8 @@ test "forbidding the only join that works flags the gap, and a remedy mends it" 
   expect tab.is_visible("Every gap fits")
   tab.click(css(".splices button", text: "Forbid"))
   expect tab.is_visible("Gap 1, doesn't fit") and tab.is_visible("1 gap doesn’t fit")
-  expect tab.texts(css(".remedies button")) == ["Make it 5.0 s shorter", "Make it 3.8 s longer"]
+  expect tab.texts(css(".remedies button"))
+    == ["Make it 5.0 s shorter", "Make it 3.8 s longer", "Open at bar 3"]
 
   tab.click("Make it 3.8 s longer")
   expect bars_in(tab, 1) == "1 2 3 4 5 6" and bars_in(tab, 2) == "1 2 3 4 5 6"
@@ -59,6 +62,64 @@ test "a gap that no version from the top fits opens at a cue, while there's one 
   }
 
   expect tab.is_visible("Gap 4, doesn't fit")
+  tab.click("Open at bar 18")
+  expect music_in(tab, 4) == "18–21 at 126 bpm" and tab.value("Opening") == "At bar 18"
+}
+
+test "a show from an older save has no cues to fall back on" {
+  tab = open_tab("/")
+  enter(tab, "Show length", "1:58.7")
+  older = json.encode(saved_show(tab))
+    .replace(`,"marks":[4,8,12,16]`, "")
+    .replace(`,"next_opening":"top"`, "")
+    .replace(`,"first_opening":"top"`, "")
+  expect not older.contains("marks") and not older.contains("opening")
+  tab.store(:unsent, "show", older)
+  tab.reload()
+  expect cues_in(tab) == "1" and tab.is_visible("Gap 4, doesn't fit")
+  expect opening_of(tab, 4) == "From the top" and bars_in(tab, 1) == "1 2 3 4 5 18 19 20 21"
+}
+
+test "a flagged gap offers lengths that a cue would fit, and a bar that fits it as it is" {
+  tab = open_tab("/")
+  enter(tab, "Show length", "1:56.8")
+  pick_gap(tab, 4)
+  expect tab.texts(css(".remedies button"))
+    == ["Make it 1.4 s shorter", "Make it 1.3 s longer", "Open at bar 19"]
+  tab.press_in("Open at bar 19", "enter")
+  expect tab.is_focused(css(".gap-panel")) and music_in(tab, 4) == "19–21 at 126 bpm"
+  tab.reload()
+  expect music_in(tab, 4) == "19–21 at 126 bpm"
+}
+
+test "a gap that's set to a bar is flagged although the ending alone would fit" {
+  tab = open_tab("/")
+  choose_opening(tab, 4, "At bar 9")
+  expect tab.texts(css(".remedies button"))
+    == ["Close the gap", "Make it 8.6 s longer", "Open at bar 20"]
+
+  // The choice is still there to see, and to change, while the gap is empty.
+  tab.click("Close the gap")
+  expect tab.is_visible("Every gap fits") and tab.value("Opening") == "At bar 9"
+  enter(tab, "Show length", "2:03.6")
+  expect bars_in(tab, 4).starts_with("9 ")
+}
+
+test "a cue and a choice can be set on a phone" {
+  tab = open_blank_tab()
+  tab.add_touch_screen()
+  tab.resize(360, 740)
+  tab.visit("/")
+  tab.tap("Bar 3")
+
+  // The test scrolls in no time, so without this its next tap would be taken for a double press.
+  wait(1s)
+  tab.tap("Mark as a cue")
+  tab.tap("Gap 4")
+  tab.type("Opening", "At bar 9")
+  expect not tab.overflows_horizontally(css("html"))
+  tab.tap("Open at bar 20")
+  expect cues_in(tab) == "1 3 5 9 13 17" and tab.texts(css(".choice")) == ["at 20"]
 }
 
 test "a gap plays from the top although a cue would be smoother, until it's set to somewhere new" {
