@@ -3,8 +3,8 @@ import ./fitter { Fitter }
 import ./opening { Opening }
 import ./pace { bar_time }
 import ./promises {
-  acceptable_keeps_promises, has_nearest_tempo, is_acceptable, keeps_promises, last_opening, opens_as_wanted,
-  would_do,
+  acceptable_keeps_promises, has_nearest_tempo, is_acceptable, keeps_promises, last_opening,
+  opens_as_wanted, would_do,
 }
 import ./show { Show }
 import ./timeline { Span, Time, max_length }

@@ -7,6 +7,16 @@ import ./words
 
 pub view JoinButtons(join: Join) {
   live name = words.join_name(join)
+  live is_forbidden = studio.tune.forbidden.has(join)
+  live verb = if @is_forbidden { "Allow" } else { "Forbid" }
+
+  fn toggle() {
+    if @is_forbidden {
+      studio.change(it => it.tune.allow(join))
+    } else {
+      studio.change(it => it.tune.forbid(join))
+    }
+  }
 
   <span class="join-buttons">
     <HearButton
@@ -14,22 +24,14 @@ pub view JoinButtons(join: Join) {
       aria_label="Hear {@name}"
       excerpt={version.around(studio.tune, join, studio.show.pace.written())}
     />
-    if studio.tune.forbidden.has(join) {
-      <button
-        class="small"
-        aria-label="Allow {@name}"
-        on.click={studio.change(it => it.tune.allow(join))}
-      >
-        <Icon name={icons.check}/>"Allow"
-      </button>
-    } else {
-      <button
-        class="small"
-        aria-label="Forbid {@name}"
-        on.click={studio.change(it => it.tune.forbid(join))}
-      >
-        <Icon name={icons.ban}/>"Forbid"
-      </button>
-    }
+    // One button does both, so that it keeps the keyboard's focus. A double click counts once.
+    <button
+      class="small"
+      aria-label="{@verb} {@name}"
+      on.click={if event.click_count <= 1 { toggle() }}
+    >
+      if @is_forbidden { <Icon name={icons.check}/> } else { <Icon name={icons.ban}/> }
+      {@verb}
+    </button>
   </span>
 }

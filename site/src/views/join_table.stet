@@ -16,7 +16,7 @@ JoinRow is Fields
 pub view JoinTable() {
   var is_open = false
 
-  <section class="panel whole" aria-label="Every join">
+  <section class="panel whole" aria-label="Every join" tabindex="-1">
     <header>
       <h2>"Every join"</h2>
       <p class="hint">
