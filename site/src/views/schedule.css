@@ -27,15 +27,16 @@
   padding: 0 3px 6px;
 }
 
+/* The margin makes room for the ruler's last label, if that runs past the end of the show. */
 .lanes {
   position: relative;
+  margin-right: max(0px, 2.6rem - var(--after-ticks));
   user-select: none;
 }
 
 .ruler {
   position: relative;
   height: var(--ruler-height);
-  overflow: hidden;
   border-bottom: 1px solid var(--border);
 }
 
@@ -47,6 +48,12 @@
   color: var(--muted-foreground);
   font-size: 0.72rem;
   font-variant-numeric: tabular-nums;
+}
+
+.scrubber {
+  position: absolute;
+  inset: 0;
+  overflow: hidden;
 }
 
 /* The ruler is a slider that can't be seen, and the playhead is drawn as its thumb. */

@@ -26,6 +26,7 @@ pub view Schedule() {
       <div
         class="lanes"
         style.min-width="{studio.timeline.length * least_pixels_per_second / 10}px"
+        style.--after-ticks="{percent_after_ticks(studio.timeline.length)}%"
       >
         <Ruler/>
         <MusicLane/>
@@ -36,9 +37,18 @@ pub view Schedule() {
   </div>
 }
 
+fn tick_step(length: Int) -> Int {
+  if length <= 150 { 10 } else if length <= 700 { 50 } else { 100 }
+}
+
+// How much of the show comes after the ruler's last tick.
+fn percent_after_ticks(length: Int) -> F64 {
+  F64((length - 1) % tick_step(length) + 1) * 100.0 / F64(length)
+}
+
 view Ruler() {
   live length = studio.timeline.length
-  live step = if @length <= 150 { 10 } else if @length <= 700 { 50 } else { 100 }
+  live step = tick_step(@length)
 
   <div class="ruler">
     for tick in 0..@length.ceil_div(@step) {
@@ -46,15 +56,17 @@ view Ruler() {
         {words.minutes(tick * @step)}
       </span>
     }
-    <input
-      type="range"
-      aria-label="Playhead"
-      aria-valuetext={words.clock(player.time)}
-      min="0"
-      max={@length}
-      value={player.time}
-      on.input={player.seek(value)}
-    />
+    <div class="scrubber">
+      <input
+        type="range"
+        aria-label="Playhead"
+        aria-valuetext={words.clock(player.time)}
+        min="0"
+        max={@length}
+        value={player.time}
+        on.input={player.seek(value)}
+      />
+    </div>
   </div>
 }
 

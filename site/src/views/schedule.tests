@@ -1,5 +1,5 @@
-import test_tabs { BrowserTab, css }
-import ../helpers { open_phrase_show }
+import test_tabs { BrowserTab, becomes_true, css, open_tab }
+import ../helpers { enter, open_phrase_show, start_from }
 
 with test_tabs
 
@@ -31,4 +31,33 @@ test "a slowed version's bars are drawn wider" {
   // Ten bars are stretched from 20 s to 20.4 s.
   tab = open_phrase_show(400, [(214, 400)])
   expect spans(tab, ".block:nth-child(10)") == [(184, 204)]
+}
+
+fn right(tab: BrowserTab, selector: Str) -> F64 {
+  box = tab.bounding_box(css(selector))
+  box.x + box.width
+}
+
+test "the ruler's last label is shown whole, however near it is to the end of the show" {
+  set_time_limit(120s)
+  tab = open_tab("/")
+  start_from(tab, "Eight blank bars")
+  for width in [1_280, 360] {
+    tab.resize(width, 800)
+    for (length, last) in [("46", "0:45"), ("45.1", "0:45"), ("14:50.1", "14:50")] {
+      enter(tab, "Show length", length)
+      tab.scroll_by(css("#schedule"), 9_000.0, 0.0)
+      expect tab.texts(css(".ruler span")).last() == last
+
+      // Only a show that's too long for the window has to be scrolled.
+      if width == 1_280 and last == "0:45" {
+        expect not tab.overflows_horizontally(css("#schedule"))
+      }
+
+      expect becomes_true(
+        5s,
+        () => right(tab, ".ruler span:last-of-type") <= right(tab, "#schedule"),
+      )
+    }
+  }
 }
