@@ -45,6 +45,13 @@ test "a forbidden join is replaced by another, until there are none left" {
   expect bars_for(show, 85) == "1256"
 }
 
+test "bars follow each other once they're neighbors, even if that was a forbidden join" {
+  var show = phrase_twice()
+  show.tune.forbid(Join { from: 0, to: 3 })
+  for _ in 0..2 { show.remove_bar(1) }
+  expect bars_for(show, 85) == "1234"
+}
+
 test "a gap that can't be filled has its nearest lengths that can" {
   fitter = Fitter(phrase_twice(), 600)
   expect fitter.fit(105, [0, 5]) is none
