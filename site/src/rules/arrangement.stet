@@ -49,6 +49,9 @@ pub fn Arrangement.new(take show: Show) -> Arrangement {
   fitter = Fitter(show, min(show.timeline.length + lookahead(show), max_length))
   var versions = List<Version?>(), previous: BarIndex? = none
   for index in 0..=show.timeline.breaks.size {
+    invariant versions.size == index and are_settled(show, versions)
+    invariant previous == last_opening(versions)
+
     found = fit_gap(show, fitter, index, previous)
     if found is some(version) { previous = version.bars[0] }
     versions.push(found)

@@ -53,5 +53,7 @@ pub fn around(tune: Tune, join: Join, tempo: Tempo) -> Version {
 
 // The bars from `first` to `last`, as they're written.
 pub fn run(first: BarIndex, last: BarIndex) -> List<BarIndex> {
+  claim every bar: BarIndex { result.has(bar) == (first <= bar <= last) }
+
   List.filled_by(last - first + 1, i => BarIndex(first + i))
 }

@@ -1,6 +1,7 @@
 // Puts every note and syllable at its time. Times here are in milliseconds.
 import ../rules/arrangement { Arrangement }
 import ../rules/pace { Tempo }
+import ../rules/promises { leaves_announcer_alone }
 import ../rules/show { Show }
 import ../rules/timeline { Break, Time }
 import ../rules/tune { BarIndex, Join }
@@ -69,6 +70,7 @@ fn gap_music(arranged: Arrangement, index: Size) -> List<Sound> {
   claim every sound in result { hearing.is_from_gap(sound, arranged, index) }
 
   version = arranged.versions[index] else return []
+  prove leaves_announcer_alone(arranged.show, arranged.show.timeline.gap(index).start, version)
   music(arranged.show, version, arranged.gap(index).start)
 }
 
