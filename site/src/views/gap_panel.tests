@@ -105,6 +105,15 @@ test "a gap that's set to a bar is flagged although the ending alone would fit" 
   expect bars_in(tab, 4).starts_with("9 ")
 }
 
+test "a choice is made and undone by keyboard, and keeps the focus" {
+  tab = open_tab("/")
+  tab.press_in("Gap 2", "enter")
+  tab.press_in("Opening", "down")
+  expect tab.is_focused("Opening") and tab.texts(css(".choice")) == ["new"]
+  tab.press("ctrl+z")
+  expect tab.value("Opening") == "From the top" and tab.count(css(".choice")) == 0
+}
+
 test "a cue and a choice can be set on a phone" {
   tab = open_blank_tab()
   tab.add_touch_screen()
