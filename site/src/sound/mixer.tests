@@ -1,8 +1,13 @@
+import codec
+import sha256
 import ../helpers { is_same_sound, phrase_show, plain_mix }
 import ../rules/arrangement { Arrangement }
+import ../rules/examples { Example }
+import ../rules/timeline { Span, Timeline }
 import ./band { Band, Instrument }
 import ./mumble { Syllable, Vowel }
 import ./score { Source }
+import ./wav
 
 fn peak(samples: [F32], from_ms: Int, to_ms: Int) -> F32 {
   samples[from_ms * 32..to_ms * 32].map(sample => sample.abs()).max() else panic("no samples")
@@ -20,6 +25,21 @@ test "the band is heard, then there's dead silence, and then the announcer" {
   expect 0.2 < peak(samples, 0, 2_000) < 0.9
   expect peak(samples, 2_000, 2_500) == 0.0
   expect 0.2 < peak(samples, 2_500, 4_000) < 0.9
+}
+
+// The digests are of the WAV's samples, from the release before there was a Ring out.
+test "an ending and a break sound exactly as they always have" {
+  (band, digest) = each(
+    (Band.swing, "c6f3a0acbce34185"),
+    (Band.music_box, "eca8d23649127d88"),
+    (Band.newsroom, "0f4367cbf5021871"),
+  )
+
+  var show = Example.breakfast.show(), bytes = List<u8>()
+  (show.band, show.timeline) = (band, Timeline(60))
+  _ = show.timeline.lay(0, Span { start: 45, end: 60 })
+  wav.add_samples(edit bytes, Mixer(score.whole_show(Arrangement(show))).next_block(6_000))
+  expect codec.hex(sha256.sha256(bytes)).first_bytes(16) == digest
 }
 
 test "it sounds the same in blocks, or from partway through a note" {
