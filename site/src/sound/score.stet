@@ -14,8 +14,10 @@ pub const ms_per_tenth = 100
 
 pub type Source = note(instrument: Instrument, pitch: Int, level: F64) | speech(Syllable)
 
-// It's silent before `start` and from `end` on, however long its instrument would ring.
-pub data Sound { start: Int, end: Int, source: Source } where 0 <= start <= end
+// It's silent before `start` and from `end` on, however long its instrument would ring. A note that
+// rings out has `ring_ms`, which is how much of it comes after the last bar line.
+pub data Sound { start: Int, end: Int, source: Source, ring_ms: Int? = none }
+  where 0 <= start <= end and 0 <= (ring_ms else 0) <= end - start
 
 // How long after its start a version reaches a tick.
 pub fn tick_time(tempo: Tempo, tick: Int) -> Int { tick * 1_000_000 / tempo }

@@ -1,4 +1,4 @@
-// Makes the samples of one sound. Each ends where its score says, so nothing rings on.
+// Makes the samples of one sound. Each ends where its score says, so none runs over.
 import math { pi, tau }
 import random
 import ./band { Instrument }
@@ -9,6 +9,12 @@ pub const samples_per_ms = 32
 pub const sample_rate = samples_per_ms * 1_000
 
 const rate = F64(sample_rate)
+
+// A note that rings out has at least this much of its loudness left at the last bar line.
+const held_loudness = 0.5
+
+// A fade that's quicker than this would sound like a cut.
+const shortest_fade_ms = 200
 
 // A sine wave whose phase is bent by another at `ratio` times its pitch. The bend starts at `depth`
 // and dies away at `mellowing` a second, while the loudness dies away at `fading`.
@@ -26,21 +32,26 @@ pub fn render(sound: Sound) -> List<F64> {
 
   var samples = List.filled((sound.end - sound.start) * samples_per_ms, 0.0)
   match sound.source {
-    :note(instrument, pitch, level) => play(edit samples, instrument, hertz(pitch), level)
+    :note(instrument, pitch, level) => play(edit samples, instrument, hertz(pitch), level, sound.ring_ms else 0)
     :speech(syllable) => say(edit samples, syllable)
   }
+
+  if sound.ring_ms is some(ms) { fade_out(edit samples, max(ms, shortest_fade_ms)) }
 
   samples
 }
 
 fn hertz(pitch: Int) -> F64 { 440.0 * 2.0.pow(F64(pitch - 69) / 12.0) }
 
-fn play(edit samples: [F64], instrument: Instrument, frequency: F64, level: F64) {
+fn play(edit samples: [F64], instrument: Instrument, frequency: F64, level: F64, ring_ms: Int) {
   match instrument {
     :kick => thump(edit samples)
     :snare => hiss(edit samples, 2_200.0, 22.0)
     :cymbal => hiss(edit samples, 8_500.0, 4.0 * rate / F64(samples.size))
-    else => ring(edit samples, frequency, timbre(instrument))
+    else => {
+      written_ms = samples.size / samples_per_ms - ring_ms
+      ring(edit samples, frequency, timbre(instrument).sustained(written_ms, ring_ms))
+    }
   }
 
   shape(edit samples, level, attack_ms: timbre(instrument).attack_ms, release_ms: 45)
@@ -54,6 +65,16 @@ table timbre(instrument: Instrument) -> Timbre {
   :strings => Timbre { ratio: 1.0, depth: 1.3, mellowing: 0.1, fading: 0.4, attack_ms: 90, vibrato: 0.002 }
   :bass    => Timbre { ratio: 1.0, depth: 1.8, mellowing: 4.0, fading: 2.2, attack_ms: 6 }
   else     => Timbre { ratio: 1.0, depth: 0.0, mellowing: 0.0, fading: 0.0, attack_ms: 1 }
+}
+
+// Left alone, a piano or a bell has all but died away by the end of a bar. So a note that's to ring
+// out ages more slowly. A very short ring is helped less, or it would only make the stop louder.
+fn Timbre.sustained(self, written_ms: Int, ring_ms: Int) -> Timbre {
+  wanted = held_loudness * min(F64(ring_ms) / F64(shortest_fade_ms), 1.0)
+  left = (-@fading * F64(written_ms) / 1_000.0).exp()
+  if left >= wanted { return self }
+  slowing = wanted.ln() / left.ln()
+  Timbre { ..self, mellowing: @mellowing * slowing, fading: @fading * slowing }
 }
 
 fn ring(edit samples: [F64], frequency: F64, timbre: Timbre) {
@@ -115,6 +136,14 @@ fn shape(edit samples: [F64], level: F64, attack_ms: Int, release_ms: Int) {
   (attack, release) = (F64(attack_ms * samples_per_ms), F64(release_ms * samples_per_ms))
   for i in 0..samples.size {
     samples[i] *= level * min(min(F64(i) / attack, F64(samples.size - 1 - i) / release), 1.0)
+  }
+}
+
+// Takes a sound down to nothing along half a cosine, which has no corner at either end.
+fn fade_out(edit samples: [F64], ms: Int) {
+  count = min(ms * samples_per_ms, samples.size)
+  for i in 0..count {
+    samples[samples.size - 1 - i] *= (1.0 - (pi * F64(i) / F64(count)).cos()) / 2.0
   }
 }
 
