@@ -21,7 +21,7 @@ pub data Stroke { bar: BarIndex, pitch: Pitch, from: Step, to: Step? = none }
 
 pub fn Gesture.apply(self, edit show: Show) {
   claim show.tune.forbidden == old show.tune.forbidden and show.tune.ending == old show.tune.ending
-  claim show.tune.marks == old show.tune.marks
+  claim show.tune.marks == old show.tune.marks and show.ring_out == old show.ring_out
   claim show.pace == old show.pace and show.threshold == old show.threshold
   claim show.band == old show.band and show.tune.bars.size == old show.tune.bars.size
 

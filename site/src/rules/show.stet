@@ -8,6 +8,9 @@ import ./pace { Pace }
 import ./timeline { Timeline }
 import ./tune { BarIndex, Tune, after_insert, after_remove, max_bars }
 
+// The longest that the tune's last bar rings on past its end, in tenths of a second. 0 is off.
+pub type RingOut = Int where 0 <= it <= 20
+
 // `threshold` is the least smoothness that a jump needs to count as a join. A gap is only ever
 // set to a bar that the tune has.
 pub data Show {
@@ -16,6 +19,7 @@ pub data Show {
   timeline: Timeline,
   threshold: Percent = 65,
   band: Band = :swing,
+  ring_out: RingOut = 0,
 } where timeline.opens_within(tune.bars.size)
 
 pub Show is Json

@@ -173,6 +173,9 @@ test "a file is refused if its show breaks a rule" {
     (`"next_opening":"top"`, `"next_opening":{"at":6}`),
     (`"leeway":4`, `"leeway":11`),
     (`"silence":10`, `"silence":2`),
+    (`"ring_out":0`, `"ring_out":21`),
+    (`"ring_out":0`, `"ring_out":-1`),
+    (`"ring_out":0`, `"ring_out":1.5`),
     (`"first":3,"last":3`, `"first":1,"last":3`),
     (`"bars":[`, `"bars":[` + `{"chord":{},"notes":[]},`.repeat(27)),
   )
