@@ -1,8 +1,9 @@
 import json
 import test_tabs { BrowserTab, css, open_tab, wait }
+import ./rules/examples { Example }
 import ./rules/notation
 import ./rules/pace { Pace }
-import ./rules/show { Show }
+import ./rules/show { RingOut, Show }
 import ./rules/sketch
 import ./rules/timeline { Span, Time, Timeline }
 import ./sound/score { Sound }
@@ -39,6 +40,13 @@ pub fn phrase_show(length: Time, breaks: [(Time, Time)]) -> Show {
 // and 1, 4, 5 and 6 hurried.
 pub fn crowded_show() -> Show {
   phrase_show(305, [(85, 95), (120, 130), (130, 140), (145, 155), (180, 190), (215, 225)])
+}
+
+// The Breakfast Programme with no breaks. Its one gap plays bars 1 to 21 in 40 of its 42 seconds.
+pub fn solo_show(ring_out: RingOut) -> Show {
+  var show = Example.breakfast.show()
+  (show.timeline, show.pace.silence, show.ring_out) = (Timeline(420), 30, ring_out)
+  show
 }
 
 // The samples of a stretch of a score, made the plain way. It's the mixer's model.

@@ -16,8 +16,15 @@ pub Band is Json
 pub type Instrument = vibes | bell | horn | piano | strings | bass | kick | snare | cymbal
 
 // A hit may ring on into the next bar. `tick` and `ticks` are when it starts and how long it lasts.
-pub data Hit { instrument: Instrument, pitch: Int = 0, tick: Int, ticks: Int, level: F64 }
-  where 0 <= tick < ticks_per_bar and 0 < ticks <= 2 * ticks_per_bar
+// One that `rings_out` goes on past the end of the tune, if Ring out is on.
+pub data Hit {
+  instrument: Instrument,
+  pitch: Int = 0,
+  tick: Int,
+  ticks: Int,
+  level: F64,
+  rings_out: Bool = false,
+} where 0 <= tick < ticks_per_bar and 0 < ticks <= 2 * ticks_per_bar
 
 // In the tune's last bar, the band stops keeping time and holds the chord.
 pub fn Band.play(self, bar: Bar, is_last: Bool) -> List<Hit> {
@@ -34,7 +41,7 @@ pub fn Band.play(self, bar: Bar, is_last: Bool) -> List<Hit> {
     :newsroom => newsroom_backing(bar.chord)
   }
 
-  @melody(bar) + backing
+  @melody(bar, is_last: is_last) + backing
 }
 
 // The lead plays the note aloud, on its step or swung a tick after it, and holds it to its end.
@@ -50,12 +57,13 @@ pub spec fn sounds_root(hit: Hit, chord: Chord) -> Bool {
   hit.instrument == :bass and hit.pitch % 12 == chord.root and hit.tick == 0 and hit.level >= 0.1
 }
 
-pub fn Band.melody(self, bar: Bar) -> List<Hit> {
+pub fn Band.melody(self, bar: Bar, is_last: Bool = false) -> List<Hit> {
   ring = if @lead == :horn { 0 } else { 3 }
   bar.notes.map(note => {
     tick = @tick_of(note.first)
     ticks = @tick_of(note.last + 1) - tick + ring
-    Hit { instrument: @lead, pitch: note.pitch, tick, ticks, level: 0.3 }
+    rings_out = is_last and note.last == steps_per_bar - 1
+    Hit { instrument: @lead, pitch: note.pitch, tick, ticks, level: 0.3, rings_out }
   })
 }
 
@@ -64,8 +72,9 @@ fn Band.tick_of(self, step: Int) -> Int { step / 2 * 6 + step % 2 * @offbeat }
 fn Band.last_chord(self, chord: Chord) -> List<Hit> {
   claim result.any(hit => sounds_root(hit, chord))
 
-  var hits = strum(if self == :swing { :piano } else { :strings }, chord, 0, ticks_per_bar, 0.08)
-  hits.push(bass_note(chord.root, 0, ticks_per_bar))
+  voices = strum(if self == :swing { :piano } else { :strings }, chord, 0, ticks_per_bar, 0.08)
+  var hits = voices.map(hit => Hit { ..hit, rings_out: true })
+  hits.push(Hit { ..bass_note(chord.root, 0, ticks_per_bar), rings_out: true })
   if self != :music_box {
     hits.push(Hit { instrument: :kick, tick: 0, ticks: 6, level: 0.3 })
     hits.push(Hit { instrument: :cymbal, tick: 0, ticks: ticks_per_bar, level: 0.1 })

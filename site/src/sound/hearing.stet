@@ -27,43 +27,92 @@ pub spec fn time_of(start: Time, version: Version, tick: Int) -> Int {
   start * 100 + tick * 1_000_000 / version.tempo
 }
 
-// The sound is this hit, in the bar at `position`. It's cut short only by the version's end.
-pub spec fn is_hit(sound: Sound, start: Time, version: Version, position: Int, hit: Hit) -> Bool {
+// A gap's version rings for as long as Ring out says, or else until 200 ms before the gap ends.
+pub spec fn ring_of(show: Show, index: Size, version: Version) -> Int {
+  gap = show.timeline.gap(index)
+  min(
+    show.ring_out * 100,
+    gap.end * 100 - 200 - time_of(gap.start, version, version.bars.size * 24),
+  )
+}
+
+// The sound is this hit, in the bar at `position`. It's cut short only by the version's end, and
+// goes on for `ring` milliseconds more only if it's one that rings out and Ring out is on.
+pub spec fn is_hit(
+  sound: Sound,
+  show: Show,
+  start: Time,
+  version: Version,
+  ring: Int,
+  position: Int,
+  hit: Hit,
+) -> Bool {
   tick = position * 24 + hit.tick
+  end = time_of(start, version, min(tick + hit.ticks, version.bars.size * 24))
   identical(sound.source, :note(hit.instrument, hit.pitch, hit.level))
     and sound.start == time_of(start, version, tick)
-    and sound.end == time_of(start, version, min(tick + hit.ticks, version.bars.size * 24))
+    and if hit.rings_out and show.ring_out > 0 {
+      sound.end == end + ring and sound.ring_ms is some(ms) and ms == ring
+    } else {
+      sound.end == end and sound.ring_ms is none
+    }
 }
 
 // Nothing is left out: every hit of every bar is there, at its time.
-pub spec fn has_version(sounds: [Sound], show: Show, start: Time, version: Version) -> Bool {
+pub spec fn has_version(
+  sounds: [Sound],
+  show: Show,
+  start: Time,
+  version: Version,
+  ring: Int,
+) -> Bool {
   every position, bar in version.bars {
     bar < show.tune.bars.size
       and show.band.play(show.tune.bars[bar], bar == show.tune.bars.size - 1) returns _
       and every hit in show.band.play(show.tune.bars[bar], bar == show.tune.bars.size - 1) {
-        sounds.any(sound => is_hit(sound, start, version, position, hit))
+        sounds.any(sound => is_hit(sound, show, start, version, ring, position, hit))
       }
   }
 }
 
 // Nothing is added: the sound is a hit of one of the version's bars, at that bar's time.
-pub spec fn is_from_version(sound: Sound, show: Show, start: Time, version: Version) -> Bool {
+pub spec fn is_from_version(
+  sound: Sound,
+  show: Show,
+  start: Time,
+  version: Version,
+  ring: Int,
+) -> Bool {
   any position, bar in version.bars {
     any hit in show.band.play(show.tune.bars[bar], bar == show.tune.bars.size - 1) {
-      is_hit(sound, start, version, position, hit)
+      is_hit(sound, show, start, version, ring, position, hit)
     }
   }
 }
 
 pub spec fn has_gap(sounds: [Sound], arranged: Arrangement, index: Size) -> Bool {
   if arranged.versions[index] is some(version) {
-    has_version(sounds, arranged.show, arranged.show.timeline.gap(index).start, version)
+    show = arranged.show
+    has_version(
+      sounds,
+      show,
+      show.timeline.gap(index).start,
+      version,
+      ring_of(show, index, version),
+    )
   }
 }
 
 pub spec fn is_from_gap(sound: Sound, arranged: Arrangement, index: Size) -> Bool {
-  arranged.versions[index] is some(version)
-    and is_from_version(sound, arranged.show, arranged.show.timeline.gap(index).start, version)
+  version = arranged.versions[index] else return false
+  show = arranged.show
+  is_from_version(
+    sound,
+    show,
+    show.timeline.gap(index).start,
+    version,
+    ring_of(show, index, version),
+  )
 }
 
 // What the writer would miss, said without the band's parts: a gap that's fitted has the melody and
@@ -131,12 +180,20 @@ pub proof fn gap_is_heard(sounds: [Sound], arranged: Arrangement, index: Size) {
   prove every position, bar in version.bars {
     is_bar_heard(sounds, show.band, show.tune.bars[bar], start, version, position)
   } by {
-    bar_is_heard(sounds, show, start, version, position)
+    bar_is_heard(sounds, show, start, version, ring_of(show, index, version), position)
   }
 }
 
-proof fn bar_is_heard(sounds: [Sound], show: Show, start: Time, version: Version, position: Size) {
-  require position < version.bars.size and has_version(sounds, show, start, version)
+proof fn bar_is_heard(
+  sounds: [Sound],
+  show: Show,
+  start: Time,
+  version: Version,
+  ring: Int,
+  position: Size,
+) {
+  require position < version.bars.size and ring >= 0
+  require has_version(sounds, show, start, version, ring)
 
   spec bar = show.tune.bars[version.bars[position]]
   claim is_bar_heard(sounds, show.band, bar, start, version, position)

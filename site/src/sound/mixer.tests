@@ -1,8 +1,10 @@
 import codec
 import sha256
-import ../helpers { is_same_sound, phrase_show, plain_mix }
+import ../helpers { is_same_sound, phrase_show, plain_mix, solo_show }
 import ../rules/arrangement { Arrangement }
 import ../rules/examples { Example }
+import ../rules/show { Show }
+import ../rules/sketch
 import ../rules/timeline { Span, Timeline }
 import ./band { Band, Instrument }
 import ./mumble { Syllable, Vowel }
@@ -155,4 +157,25 @@ test "with little or no room to ring, a note fades before the bar line, and isn'
 
 test "a note that's shorter than the fade is still heard" {
   expect peak(ringing_note(each(Band.all).lead, 90, 0), 0, 90) > 0.1
+}
+
+fn loudness(samples: [F32], from_ms: Int, to_ms: Int) -> F64 {
+  part = samples[from_ms * 32..to_ms * 32]
+  (part.sum(sample => F64(sample * sample)) / F64(part.size)).sqrt()
+}
+
+test "the ring is plain to hear with every band, at any tempo, and with no melody to help" {
+  // The ending's two bars take this many tenths of a second.
+  (bpm, length) = each((50, 96), (120, 40), (200, 24))
+  var show = Show { ..solo_show(15), band: each(Band.all), timeline: Timeline(length + 17) }
+  (show.pace.bpm, show.pace.leeway) = (bpm, 0)
+  show.tune.set_bar(20, sketch.bar("C"))
+  end = length * 100
+  samples = Mixer(score.whole_show(Arrangement(show))).next_block(end + 1_700)
+
+  // The first half second is within 10 dB of the bar before the last, and the next within 20.
+  playing = loudness(samples, 0, end / 2)
+  expect playing > 0.05 and loudness(samples, end, end + 500) > playing * 0.32
+  expect loudness(samples, end + 500, end + 1_000) > playing * 0.1
+  expect peak(samples, end + 1_500, end + 1_700) == 0.0
 }

@@ -1,9 +1,9 @@
 // Puts every note and syllable at its time. Times here are in milliseconds.
 import ../rules/arrangement { Arrangement }
-import ../rules/pace { Tempo }
+import ../rules/pace { Tempo, breath }
 import ../rules/promises { leaves_announcer_alone }
 import ../rules/show { Show }
-import ../rules/timeline { Break, Time }
+import ../rules/timeline { Break, Span, Time }
 import ../rules/tune { BarIndex, Join }
 import ../rules/version { Version }
 import ./band { Hit, Instrument, ticks_per_bar }
@@ -24,6 +24,16 @@ pub fn tick_time(tempo: Tempo, tick: Int) -> Int { tick * 1_000_000 / tempo }
 
 pub fn duration(version: Version) -> Int {
   tick_time(version.tempo, version.bars.size * ticks_per_bar)
+}
+
+// How long a version rings on past its last bar, if nothing is in its way.
+pub fn full_ring(show: Show, version: Version) -> Int {
+  if version.bars.last() == show.tune.bars.size - 1 { show.ring_out * ms_per_tenth } else { 0 }
+}
+
+// The ring gives way to the announcer's breath, which the version itself was fitted to leave.
+fn ring_in_gap(show: Show, gap: Span, version: Version) -> Int {
+  min(full_ring(show, version), (gap.length() - breath) * ms_per_tenth - duration(version))
 }
 
 // A bar as it's played, with the join that led to it if there was one.
@@ -73,16 +83,21 @@ fn gap_music(arranged: Arrangement, index: Size) -> List<Sound> {
 
   version = arranged.versions[index] else return []
   prove leaves_announcer_alone(arranged.show, arranged.show.timeline.gap(index).start, version)
-  music(arranged.show, version, arranged.gap(index).start)
+  gap = arranged.gap(index)
+  music(arranged.show, version, gap.start, ring_in_gap(arranged.show, gap, version))
 }
 
-pub fn music(show: Show, version: Version, start: Time) -> List<Sound> {
-  claim hearing.has_version(result, show, start, version)
-  claim every sound in result { hearing.is_from_version(sound, show, start, version) }
+pub fn music(show: Show, version: Version, start: Time, ring_ms: Int) -> List<Sound> {
+  require 0 <= ring_ms <= show.ring_out * 100
+  claim hearing.has_version(result, show, start, version, ring_ms)
+  claim every sound in result {
+    hearing.is_from_version(sound, show, start, version, ring_ms)
+  }
+
   claim every sound in result {
     sound.source is :note(_, _, _)
       and start * 100 <= sound.start
-      and (sound.end - start * 100) * version.tempo <= version.bars.size * 24_000_000
+      and (sound.end - ring_ms - start * 100) * version.tempo <= version.bars.size * 24_000_000
   }
 
   var sounds = List<Sound>()
@@ -90,10 +105,13 @@ pub fn music(show: Show, version: Version, start: Time) -> List<Sound> {
   for position, bar in version.bars {
     for hit in show.band.play(show.tune.bars[bar], bar == show.tune.bars.size - 1) {
       tick = position * ticks_per_bar + hit.tick
+      end = start * ms_per_tenth + tick_time(version.tempo, min(tick + hit.ticks, last_tick))
+      ring = if hit.rings_out and show.ring_out > 0 { some(ring_ms) } else { none }
       sounds.push(Sound {
         start: start * ms_per_tenth + tick_time(version.tempo, tick),
-        end: start * ms_per_tenth + tick_time(version.tempo, min(tick + hit.ticks, last_tick)),
+        end: end + (ring else 0),
         source: :note(hit.instrument, hit.pitch, hit.level),
+        ring_ms: ring,
       })
     }
   }

@@ -1,4 +1,7 @@
-import ../helpers { phrase_show }
+import ../helpers { crowded_show, phrase_show, solo_show }
+import ../rules/examples { Example }
+import ../rules/sketch
+import ./band { Band }
 
 // When the melody's notes start, and their pitches.
 fn melody(sounds: [Sound]) -> List<(Int, Int)> {
@@ -59,5 +62,61 @@ test "the bar that's said to be sounding is the one that the band is playing" {
 
     place = place_in_show(arranged, ms)
     expect roots.first() == place.map(found => Int(show.tune.bars[found.bar].chord.root))
+  }
+}
+
+// What's still sounding after this time.
+fn sounding_after(sounds: [Sound], ms: Int) -> List<(Instrument, Int)> {
+  sounds.filter_map(sound => match sound.source {
+    :note(instrument, pitch, _) if sound.end > ms => some((instrument, pitch))
+    else => none
+  })
+}
+
+test "the chord and the bass ring, with the melody's last note only if it's held to the end" {
+  (line, held) = each(
+    ("C C5 - - - - - - -", some(72)),
+    ("C C5 - . . . . . .", none),
+    ("C C5 - - - - - - .", none),
+    ("C C5 - - - - - - E5", some(76)),
+    ("C", none),
+  )
+
+  var show = Show { ..solo_show(15), band: each(Band.all) }
+  show.tune.set_bar(20, sketch.bar(line))
+  var wanted = List<(Instrument, Int)>()
+  if held is some(pitch) { wanted.push((show.band.lead, pitch)) }
+  for pitch in [55, 60, 64, 67] {
+    wanted.push((if show.band == :swing { :piano } else { :strings }, pitch))
+  }
+
+  wanted.push((:bass, 48))
+
+  sounds = whole_show(Arrangement(show))
+  expect sounding_after(sounds, 40_000) == wanted and sounding_after(sounds, 41_499) == wanted
+  expect sounding_after(sounds, 41_500).is_empty()
+}
+
+test "each gap's ring is over 0.2 s before the announcer speaks or the show ends" {
+  // Four gaps have 0.5 s to spare, and the last is hurried to leave a hair over 0.2 s.
+  (ring_out, rings) =
+    each((2, [200, 200, 200, 200, 1]), (3, [300, 300, 300, 300, 1]), (20, [300, 300, 300, 300, 1]))
+  sounds = whole_show(Arrangement(Show { ..crowded_show(), ring_out }))
+  basses = sounds.filter(sound => sound.source is :note(:bass, _, _) and sound.ring_ms is not none)
+  last_bar_lines = [8_000, 11_500, 17_500, 21_000, 30_299]
+  expect basses.map(sound => sound.end) == List.filled_by(5, i => last_bar_lines[i] + rings[i])
+}
+
+test "Ring out changes no gap's version, strikes nothing new, and lengthens only the last bar" {
+  show = Show { ..each(Example.all).show(), band: each(Band.all) }
+  (off, on) = (Arrangement(show), Arrangement(Show { ..show, ring_out: each(1, 20) }))
+  expect on.versions == off.versions
+  (before, after) = (whole_show(off), whole_show(on))
+  expect after.map(sound => (sound.start, sound.source))
+    == before.map(sound => (sound.start, sound.source))
+  for i, sound in after {
+    if sound != before[i] {
+      expect place_in_show(off, sound.start + 1)?.bar == show.tune.bars.size - 1
+    }
   }
 }

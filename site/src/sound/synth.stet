@@ -32,7 +32,8 @@ pub fn render(sound: Sound) -> List<F64> {
 
   var samples = List.filled((sound.end - sound.start) * samples_per_ms, 0.0)
   match sound.source {
-    :note(instrument, pitch, level) => play(edit samples, instrument, hertz(pitch), level, sound.ring_ms else 0)
+    :note(instrument, pitch, level) =>
+      play(edit samples, instrument, hertz(pitch), level, sound.ring_ms else 0)
     :speech(syllable) => say(edit samples, syllable)
   }
 

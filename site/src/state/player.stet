@@ -48,7 +48,7 @@ pub fn seek(tenths: Int) {
 pub fn toggle_excerpt(version: Version) {
   if @playing == :excerpt(version) { return stop() }
   @excerpt_time = 0
-  play(:excerpt(version), score.music(studio.show, version, 0), 0, score.duration(version))
+  play(:excerpt(version), score.music(studio.show, version, 0, 0), 0, score.duration(version))
 }
 
 pub fn sound_note(pitch: Pitch) {

@@ -90,7 +90,7 @@ test "after a join is forbidden, the speaker gets the version that does without 
   tab.click("Play the show")
   listen(17s)
   version = Version { bars: [0, 1, 0, 1, 2, 3, 4, 5], tempo: 12_000 }
-  sounds = score.music(phrase_show(165, []), version, 0)
+  sounds = score.music(phrase_show(165, []), version, 0, 0)
   expect is_same_sound(queued()[before..], plain_mix(sounds, 0, 16_500))
 }
 
@@ -135,7 +135,7 @@ test "an audition plays the join itself, even if it's forbidden" {
   tab.fire_event(css(".arc.forbidden"), "click")
   tab.click("Hear 1 → 4")
   listen(7s)
-  sounds = score.music(phrase_show(125, []), Version { bars: [0, 3, 4], tempo: 12_000 }, 0)
+  sounds = score.music(phrase_show(125, []), Version { bars: [0, 3, 4], tempo: 12_000 }, 0, 0)
   expect is_same_sound(queued(), plain_mix(sounds, 0, 6_000))
 }
 
