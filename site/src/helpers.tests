@@ -130,6 +130,7 @@ pub type Change =
   | cue
   | opening
   | tempo
+  | ring_out
   | roughest
   | band
   | nudge
@@ -145,6 +146,7 @@ pub fn make_change(tab: BrowserTab, change: Change) {
     :cue => use_bar_tool(tab, 2, "Mark as a cue")
     :opening => tab.type("Opening", "Somewhere new")
     :tempo => tab.type("Tempo", "121")
+    :ring_out => tab.type("Ring out", "5")
     :roughest => tab.type("Roughest join", "100")
     :band => tab.type("Band", "Music box")
     :nudge => tab.press_in("Break 1", "left")

@@ -1,5 +1,5 @@
 // The music for one gap.
-import ./pace { Tempo, bar_time }
+import ./pace { Tempo }
 import ./tune { BarIndex, Join, Tune }
 
 // The bars to play, in order, and all at one tempo.
@@ -34,9 +34,6 @@ pub fn Version.join_counts(self) -> Map<Join, Int> {
   for splice in @splices() { counts.get_or_insert(splice.join, 0) += 1 }
   counts
 }
-
-// To the nearest tenth of a second.
-pub fn Version.length(self) -> Int { (@bars.size * bar_time + @tempo / 2) / @tempo }
 
 // A join with a bar more on each side of it, where the tune has them, so that it's heard in
 // context.

@@ -36,6 +36,12 @@ fn ring_in_gap(show: Show, gap: Span, version: Version) -> Int {
   min(full_ring(show, version), (gap.length() - breath) * ms_per_tenth - duration(version))
 }
 
+// How much of a gap is left when its version has rung out, to the nearest tenth of a second.
+pub fn silence_after(show: Show, gap: Span, version: Version) -> Int {
+  heard = duration(version) + ring_in_gap(show, gap, version)
+  gap.length() - (heard + ms_per_tenth / 2) / ms_per_tenth
+}
+
 // A bar as it's played, with the join that led to it if there was one.
 pub data Place { bar: BarIndex, join: Join? }
 

@@ -2,10 +2,11 @@ import random
 import test_tabs { BrowserTab, becomes_true, css, open_tab, wait }
 import ../helpers {
   Change, bars_in, crowded_show, make_change, open_phrase_show, open_show, phrase_show, plain_mix,
-  saved_show, start_from,
+  saved_show, solo_show, start_from,
 }
 import ../rules/arrangement { Arrangement }
 import ../rules/examples { Example }
+import ../sound/band { Band }
 
 with test_tabs
 
@@ -44,6 +45,41 @@ test "the recording has every gap and every break of a crowded show" {
   tab.click("Download WAV")
   expect becomes_true(5s, () => tab.downloads().size == 1)
   expect is_recording_of(tab.downloads()[0].body, crowded_show())
+}
+
+fn download_wav(tab: BrowserTab) -> List<u8> {
+  count = tab.downloads().size
+  tab.click("Download WAV")
+  expect becomes_true(5s, () => tab.downloads().size > count)
+  tab.downloads()[count].body
+}
+
+// The largest sample in the 50 ms from this time, out of 32,767.
+fn level_at(wav_file: [u8], ms: Int) -> Int {
+  levels = List.filled_by(
+    50 * 32,
+    i => Int(i16.wrap(wav_file.le16(44 + ms * 64 + i * 2) else panic("it's past the end"))).abs(),
+  )
+  levels.max() else panic("there are no samples")
+}
+
+test "with each band, the recording rings out, and is as it was before the last bar" {
+  set_time_limit(240s)
+  tab = open_show(Show { ..solo_show(0), band: each(Band.all) })
+  off = download_wav(tab)
+  tab.type("Ring out", "15")
+  on = download_wav(tab)
+
+  // The last bar starts at 38.095 s.
+  expect on.size == 44 + 42_000 * 64 and on[..44 + 38_095 * 64] == off[..44 + 38_095 * 64]
+  expect level_at(on, 40_500) > 3_000 and 0 < level_at(on, 41_200) < level_at(on, 40_500) / 4
+  expect is_silent(on, 41_500, 42_000) and is_silent(off, 40_000, 42_000)
+}
+
+test "a flagged gap's recording is silent, even with Ring out on" {
+  var show = solo_show(15)
+  show.timeline.set_length(30)
+  expect is_silent(download_wav(open_show(show)), 0, 3_000)
 }
 
 test "a join that's forbidden during a recording is in no file" {

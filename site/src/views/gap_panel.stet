@@ -3,6 +3,7 @@ import icons { Icon }
 import ../rules/opening { Opening }
 import ../rules/timeline { Span }
 import ../rules/version { Version }
+import ../sound/score
 import ../state/player
 import ../state/studio
 import ./join_buttons { JoinButtons }
@@ -76,7 +77,7 @@ view Facts(gap: Span, version: Version) {
     <dt>"Tempo"</dt>
     <dd>"{words.bpm(version.tempo)} bpm, {words.tempo_change(studio.show.pace, version.tempo)}"</dd>
     <dt>"Stops"</dt>
-    <dd>"{words.seconds(gap.length() - version.length())} before {@next}"</dd>
+    <dd>"{words.seconds(score.silence_after(studio.show, gap, version))} before {@next}"</dd>
   </dl>
 }
 

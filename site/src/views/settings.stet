@@ -1,6 +1,7 @@
 // How long the show is, and how much freedom the band has to fit it.
 import widgets/toasts
 import ../rules/pace { Bpm, Leeway, Silence }
+import ../rules/show { RingOut }
 import ../sound/band { Band }
 import ../state/studio
 import ./time_field { TimeField }
@@ -46,6 +47,15 @@ pub view Settings() {
       max={30}
       number={@pace.silence}
       on.slide={studio.change(it => it.pace.silence = Silence(value), control: "silence")}
+    />
+    <Slider
+      label="Ring out"
+      hint="How long the last chord may ring on. It’s over 0.2 s before any talk."
+      reading={if studio.show.ring_out == 0 { "Off" } else { words.seconds(studio.show.ring_out) }}
+      min={0}
+      max={20}
+      number={studio.show.ring_out}
+      on.slide={studio.change(it => it.ring_out = RingOut(value), control: "ring out")}
     />
     <Slider
       label="Roughest join"
