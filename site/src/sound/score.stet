@@ -45,15 +45,24 @@ pub fn silence_after(show: Show, gap: Span, version: Version) -> Int {
 // A bar as it's played, with the join that led to it if there was one.
 pub data Place { bar: BarIndex, join: Join? }
 
-pub fn place_in(version: Version, ms: Int) -> Place? {
-  position = ms * version.tempo / (ticks_per_bar * 1_000_000)
+// The last bar is still sounding for as long as it rings.
+pub fn place_in(version: Version, ring_ms: Int, ms: Int) -> Place? {
+  is_ringing = 0 <= ms - duration(version) < ring_ms
+  position = if is_ringing {
+    version.bars.size - 1
+  } else {
+    ms * version.tempo / (ticks_per_bar * 1_000_000)
+  }
+
   bar = try version.bars.get(position)
   Place { bar, join: version.splices().first_where(splice => splice.position == position)?.join }
 }
 
 pub fn place_in_show(arranged: Arrangement, ms: Int) -> Place? {
   index = try arranged.show.timeline.gap_at(ms / ms_per_tenth)
-  place_in(try arranged.versions[index], ms - arranged.gap(index).start * ms_per_tenth)
+  version = try arranged.versions[index]
+  gap = arranged.gap(index)
+  place_in(version, ring_in_gap(arranged.show, gap, version), ms - gap.start * ms_per_tenth)
 }
 
 pub fn whole_show(arranged: Arrangement) -> List<Sound> {

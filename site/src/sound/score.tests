@@ -51,7 +51,8 @@ test "in the longest show, each gap's notes are played once, and each break is s
 
 test "the bar that's said to be sounding is the one that the band is playing" {
   // The gaps are hurried, flagged, slowed and as written. This band's bass stays on the root.
-  show = Show { ..phrase_show(500, [(80, 100), (205, 215), (430, 475)]), band: :music_box }
+  breaks: List<(Time, Time)> = [(80, 100), (205, 215), (430, 475)]
+  show = Show { ..phrase_show(500, breaks), band: :music_box, ring_out: each(0, 5) }
   arranged = Arrangement(show)
   sounds = whole_show(arranged)
   for ms in 1..50_000 by 50 {

@@ -27,7 +27,8 @@ pub live is_on_air = @playing == :show
 // The bar that's sounding.
 pub live place: Place? = match @playing {
   some(:show) => score.place_in_show(studio.arranged, @show_time)
-  some(:excerpt(version)) => score.place_in(version, @excerpt_time)
+  some(:excerpt(version)) =>
+    score.place_in(version, score.full_ring(studio.show, version), @excerpt_time)
   none => none
 }
 
@@ -48,7 +49,9 @@ pub fn seek(tenths: Int) {
 pub fn toggle_excerpt(version: Version) {
   if @playing == :excerpt(version) { return stop() }
   @excerpt_time = 0
-  play(:excerpt(version), score.music(studio.show, version, 0, 0), 0, score.duration(version))
+  ring_ms = score.full_ring(studio.show, version)
+  sounds = score.music(studio.show, version, 0, ring_ms)
+  play(:excerpt(version), sounds, 0, score.duration(version) + ring_ms)
 }
 
 pub fn sound_note(pitch: Pitch) {

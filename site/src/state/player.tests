@@ -1,10 +1,11 @@
 import test_tabs { BrowserTab, css }
 import ../helpers {
   Change, FakeSpeaker, crowded_show, is_same_sound, listen, make_change, open_phrase_show,
-  open_show, phrase_show, plain_mix,
+  open_show, phrase_show, plain_mix, solo_show,
 }
 import ../rules/arrangement { Arrangement }
 import ../rules/show { Show }
+import ../rules/tune { Join }
 import ../rules/version { Version }
 
 with test_tabs, Speaker = FakeSpeaker {}
@@ -166,4 +167,53 @@ test "the band that's chosen is the one that plays" {
   listen(3s)
   show = Show { ..phrase_show(25, []), band: :music_box }
   expect queued() == Mixer(score.whole_show(Arrangement(show))).next_block(2_500)
+}
+
+test "the whole tune rings out, with its last bar lit, until that's undone" {
+  set_time_limit(240s)
+  tab = open_show(solo_show(0))
+  tab.type("Ring out", "15")
+  tab.click("Whole tune")
+  listen(41s)
+  expect tab.attribute("Whole tune", "aria-pressed") == "true"
+    and tab.texts(css(".tile.sounding b")) == ["21"]
+  listen(500ms)
+  expect tab.attribute("Whole tune", "aria-pressed") == "false" and tab.count(css(".sounding")) == 0
+  sounds = score.whole_show(Arrangement(solo_show(15)))
+  expect queued().size == 41_500 * 32
+  expect queued()[38_000 * 32..] == Mixer(sounds, from: 38_000).next_block(3_500)
+
+  tab.click("Undo")
+  expect tab.attribute("Ring out", "aria-valuetext") == "Off"
+  tab.click("Whole tune")
+  listen(40s)
+  expect tab.attribute("Whole tune", "aria-pressed") == "false"
+  expect queued().size == (41_500 + 40_000) * 32
+}
+
+test "bars that stop short of the last are auditioned as they are with Ring out off" {
+  set_time_limit(120s)
+  tab = open_show(solo_show(15))
+  tab.click("These bars")
+  listen(10s)
+  sounds = score.music(solo_show(0), Version { bars: [0, 1, 2, 3], tempo: 12_600 }, 0, 0)
+  expect is_same_sound(queued(), plain_mix(sounds, 0, 7_619))
+}
+
+test "a phrase or a join that reaches the last bar has the whole ring, though its gap has less" {
+  set_time_limit(120s)
+  var show = Show { ..phrase_show(85, []), ring_out: 20 }
+  show.tune.forbid(Join { from: 1, to: 4 })
+  tab = open_show(show)
+  tab.click("Bar 5")
+  tab.fire_event(css(".arc.forbidden"), "click")
+  (button, version) = each(
+    ("These bars", Version { bars: [4, 5], tempo: 12_000 }),
+    ("Hear 2 → 5", Version { bars: [0, 1, 4, 5], tempo: 12_000 }),
+  )
+
+  tab.click(button)
+  listen(11s)
+  length = version.bars.size * 2_000 + 2_000
+  expect is_same_sound(queued(), plain_mix(score.music(show, version, 0, 2_000), 0, length))
 }
