@@ -41,16 +41,17 @@ pub spec fn is_settled(show: Show, index: Size, previous: BarIndex?, found: Vers
 
 pub fn Arrangement.new(take show: Show) -> Arrangement {
   claim result.show == show
+  claim are_fitted(show, result.fitter, result.versions) and result.fitter == fitter_for(show)
 
   // The other claims would hold of a search that gave up, or never finished.
   claim never panics
   claim terminates
 
-  fitter = Fitter(show, min(show.timeline.length + lookahead(show), max_length))
+  fitter = fitter_for(show)
   var versions = List<Version?>(), previous: BarIndex? = none
   for index in 0..=show.timeline.breaks.size {
     invariant versions.size == index and are_settled(show, versions)
-    invariant previous == last_opening(versions)
+    invariant previous == last_opening(versions) and are_fitted(show, fitter, versions)
 
     found = fit_gap(show, fitter, index, previous)
     if found is some(version) { previous = version.bars[0] }
@@ -58,6 +59,32 @@ pub fn Arrangement.new(take show: Show) -> Arrangement {
   }
 
   Arrangement { show, versions, fitter }
+}
+
+spec fn are_fitted(show: Show, fitter: Fitter, versions: [Version?]) -> Bool {
+  every index, version in versions {
+    version == fit_gap(show, fitter, index, last_opening(versions[..index]))
+  }
+}
+
+// Each gap has the same bars and tempo, or is flagged just the same, whatever Ring out is set to.
+pub proof fn ring_out_changes_no_version(show: Show, other: Show) {
+  require identical(other, Show { ..show, ring_out: other.ring_out })
+  claim Arrangement(other).versions == Arrangement(show).versions
+
+  first_versions_agree(show, other, show.timeline.breaks.size + 1)
+}
+
+proof fn first_versions_agree(show: Show, other: Show, count: Int) {
+  require identical(other, Show { ..show, ring_out: other.ring_out })
+  require 0 <= count <= show.timeline.breaks.size + 1
+  claim Arrangement(other).versions[..count] == Arrangement(show).versions[..count]
+
+  if count > 0 { first_versions_agree(show, other, count - 1) }
+}
+
+fn fitter_for(show: Show) -> Fitter {
+  Fitter(show, min(show.timeline.length + lookahead(show), max_length))
 }
 
 // How much longer a gap is tried, when looking for a length that would fit. No repeat is longer

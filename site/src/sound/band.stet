@@ -32,6 +32,10 @@ pub fn Band.play(self, bar: Bar, is_last: Bool) -> List<Hit> {
 
   // Even a bar of rests is heard, since the bass begins it.
   claim result.any(hit => sounds_root(hit, bar.chord))
+
+  // Only the last bar rings out, and what rings is sounding right up to its end.
+  claim every hit in result { hit.rings_out == (is_last and should_ring(self, bar, hit)) }
+  claim every hit in result { not hit.rings_out or hit.tick + hit.ticks >= 24 }
   claim never panics
 
   backing = match self {
@@ -55,6 +59,16 @@ pub spec fn sounds_note(band: Band, hit: Hit, note: Note) -> Bool {
 
 pub spec fn sounds_root(hit: Hit, chord: Chord) -> Bool {
   hit.instrument == :bass and hit.pitch % 12 == chord.root and hit.tick == 0 and hit.level >= 0.1
+}
+
+// The chord and the bass ring, and so does a melody note that takes in the eighth step. No drum
+// does.
+spec fn should_ring(band: Band, bar: Bar, hit: Hit) -> Bool {
+  match hit.instrument {
+    :piano | :strings | :bass => true
+    :vibes | :bell | :horn => bar.notes.any(note => note.last == 7 and sounds_note(band, hit, note))
+    :kick | :snare | :cymbal => false
+  }
 }
 
 pub fn Band.melody(self, bar: Bar, is_last: Bool = false) -> List<Hit> {

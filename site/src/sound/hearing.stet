@@ -7,11 +7,12 @@ import ../rules/version { Version }
 import ./band { Band, Hit }
 import ./score { Sound }
 
-// The announcer speaks only in a break. The band is silent in all of them, and for 200 ms before.
+// The announcer speaks only in a break. The band is silent in all of them, and for 200 ms before
+// each of them and the show's end, however long it's told to ring.
 pub spec fn is_in_turn(timeline: Timeline, sound: Sound) -> Bool {
   match sound.source {
     :speech(_) => timeline.breaks.any(talk => is_within(sound, talk.start * 100, talk.end * 100))
-    :note(_, _, _) => every talk in timeline.breaks {
+    :note(_, _, _) => sound.end <= timeline.length * 100 - 200 and every talk in timeline.breaks {
       sound.end <= talk.start * 100 - 200 or talk.end * 100 <= sound.start
     }
   }

@@ -75,6 +75,11 @@ pub fn whole_show(arranged: Arrangement) -> List<Sound> {
       or any index in 0..arranged.versions.size { hearing.is_from_gap(sound, arranged, index) }
   }
 
+  // With Ring out off, no sound is held or faded.
+  claim if arranged.show.ring_out == 0 {
+    every sound in result { sound.ring_ms is none }
+  }
+
   // No gap that's fitted is silent, or loses its ending.
   claim every index in 0..arranged.versions.size {
     hearing.is_gap_heard(result, arranged, index)
@@ -136,7 +141,9 @@ pub fn music(show: Show, version: Version, start: Time, ring_ms: Int) -> List<So
 
 fn speech(talk: Break) -> List<Sound> {
   claim every sound in result {
-    sound.source is :speech(_) and hearing.is_within(sound, talk.start * 100, talk.end * 100)
+    sound.source is :speech(_)
+      and sound.ring_ms is none
+      and hearing.is_within(sound, talk.start * 100, talk.end * 100)
   }
 
   // The announcer finishes a little early, so as not to tread on the first note.
