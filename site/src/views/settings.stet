@@ -50,7 +50,7 @@ pub view Settings() {
     />
     <Slider
       label="Ring out"
-      hint="How long the last chord may ring on. It’s over 0.2 s before any talk."
+      hint="How long the last chord rings on, as far as its gap has room."
       reading={if studio.show.ring_out == 0 { "Off" } else { words.seconds(studio.show.ring_out) }}
       min={0}
       max={20}
