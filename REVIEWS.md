@@ -58,3 +58,71 @@ heard by ear, or tried on a real phone.
   each of 16 reloads kept the show.
 - **The largest show:** 15 minutes, 32 bars and every join, with 0, 300 and 818 breaks. No edit took
   more than about 0.2 s.
+
+## 2027-01-09, at 719e471
+
+A second review of the same code, in headless Chromium 156, looking where the first didn't. Its two
+bugs are still open, and I didn't try them again. Touch was emulated, and nothing was heard by ear.
+
+### Bugs
+
+Both need a show that's playing, with a timeline that's long enough to scroll sideways. That's over
+about 2:45 in a window 1,366 px wide, and The Breakfast Programme as it is on a phone or at 800 px.
+
+**1. A click on a break can move it by 5 s, if the timeline scrolls just then.**
+
+- Input: open The Breakfast Programme 1,366 px wide, set Show length to 5:00, and press play. As the
+  clock reaches 0:15.0, click the middle of Break 2. Hold the button for 0.1 to 0.2 s, and let the
+  mouse slip by 1 px.
+- Right: Break 2 is picked, and the show is unchanged and plays on. That's what the same click does
+  at 0:12.0. With the show paused, it changes nothing either.
+- Seen: Break 2 moves from 1:11.0 to 1:16.1, which resizes the gaps on both sides of it. The playback
+  stops, and nothing says that the show has changed. It happened in all four tries at that moment,
+  including one on the unchanged example at 800 px. It didn't with a mouse that was perfectly still.
+- The timeline scrolls like this every five seconds, from 0:15 until its end is in view.
+
+**2. Dragging the playhead while the show plays throws it minutes ahead.**
+
+- Input: open The Breakfast Programme 1,366 px wide, set Show length to 15:00, and press play. Press
+  on the ruler at 1:40, drag 21 px to the right over a second or two, and let go.
+- Right: it plays on from about 1:43, which is where the same drag ends with the show paused.
+- Seen: the ruler slides away under the pointer, and the show plays on from 7:07. In a 5:00 show it
+  was 3:57. Where it lands varies with the timing.
+- Another input: in the unchanged example, 390 px wide with touch, drag from 0:30 to 0:35 while it
+  plays. It lands at 1:46 of 1:55. Paused, it lands at 0:35.
+
+### For the owner to decide
+
+- **Forbidding a join may change nothing that can be heard,** since README.md has it forbid only
+  that one. In The Breakfast Programme, forbid 5 → 18, the first that the page shows. Gap 1 takes
+  4 → 17 instead, and the whole WAV is the same, byte for byte. Should a twin be forbidden too?
+- **Scrolling a phone's page from a slider changes that setting.** One swipe up from Tempo took it
+  from 126 to 172 bpm, and one from Ring out turned it on. Chromium does this to any slider, but five
+  of them fill the width of the band's orders, and the change is kept without a word.
+- **A long show can't be looked through while it plays.** Scroll the timeline to a later part, and
+  it's pulled back within five seconds.
+- **A typed bar with one bad note loses the good ones after it.** Type `E5 - G3 E5 - C5 D5 -` over
+  bar 1. The field says that G3 is out of range. Leave it, and the warning goes, and the bar is
+  `E5 - . . . . . .`, which is neither what it was nor what was typed.
+- **When the browser's storage is full, Start from… can lose your show.** The example was kept in
+  its place, and after a reload there was no earlier show. The page did say that changes couldn't be
+  saved. I had to fill the storage by hand.
+- **P doesn't play while a drop-down has the focus,** which is so just after choosing a band, a chord
+  or an opening.
+
+### Tried, with nothing wrong
+
+- **Upgrading in place** from builds of a4d8c82, ceb83d5 and a835587. Each one's show, and its
+  earlier show or saved file, opened with Ring out off and gave the same WAV, byte for byte. A tab
+  that still had the old build didn't overwrite the new one's work.
+- **The ticket's cases 1, 5 and 6,** the saving and opening in case 7, and the lengths of the
+  auditions in case 3 with Ring out on.
+- **Playing in real time:** each band at 200 bpm in a 15:00 show, also with the processor slowed six
+  times, a show during its recording, and a whole show in a hidden tab. The queued sound had no holes.
+- **Storage** that's blocked or full, and a kept show that's cut short. The page said so each time.
+- **Leaving the page and coming back,** with and without the browser's back cache, and with a change
+  in another tab meanwhile. No field put an old value back.
+- **The keyboard:** Undo after a button is disabled or taken away, and a held Delete or Enter.
+- **"Every join" with 361 rows,** all of which can be scrolled to, wide or on a phone.
+- **The piano roll:** each row gives its pitch at three widths, and it stayed under the pointer
+  through 200 clicks and taps that refitted the show.
