@@ -38,7 +38,7 @@ def chromium_path():
 class Chromium:
     """Speaks the DevTools protocol, which Chromium reads from descriptor 3 and writes to 4."""
 
-    def __init__(self, profile):
+    def __init__(self, profile, slows_hidden_tabs=False):
         theirs_in, ours_out = os.pipe()
         ours_in, theirs_out = os.pipe()
 
@@ -48,7 +48,9 @@ class Chromium:
             os.dup2(spares[1], 4)
 
         flags = ["--headless", "--remote-debugging-pipe", f"--user-data-dir={profile}"]
-        flags += ["--disable-background-networking", "--disable-background-timer-throttling"]
+        flags.append("--disable-background-networking")
+        if not slows_hidden_tabs:
+            flags.append("--disable-background-timer-throttling")
         if os.geteuid() == 0:
             flags.append("--no-sandbox")  # Chromium won't start as root without this.
         self.process = subprocess.Popen(
@@ -88,3 +90,10 @@ class Chromium:
         if "error" in reply:
             sys.exit(f"{method}: {reply['error']}")
         return reply["result"]
+
+    def open_page(self, address):
+        target = self.call("Target.createTarget", url=address)
+        return self.call("Target.attachToTarget", flatten=True, **target)["sessionId"]
+
+    def evaluate(self, tab, expression):
+        return self.call("Runtime.evaluate", tab, expression=expression)["result"].get("value")

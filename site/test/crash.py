@@ -19,18 +19,9 @@ SECONDS_BEFORE_CRASH = 3
 TEMPO = """document.querySelector("[aria-label=Tempo]")"""
 
 
-def open_page(browser, address):
-    target = browser.call("Target.createTarget", url=address)
-    return browser.call("Target.attachToTarget", flatten=True, **target)["sessionId"]
-
-
-def evaluate(browser, tab, expression):
-    return browser.call("Runtime.evaluate", tab, expression=expression)["result"].get("value")
-
-
 def expect_tempo(browser, tab, wanted):
     deadline = time.monotonic() + 30
-    while (tempo := evaluate(browser, tab, f"{TEMPO}?.ariaValueText")) != wanted:
+    while (tempo := browser.evaluate(tab, f"{TEMPO}?.ariaValueText")) != wanted:
         if time.monotonic() > deadline:
             sys.exit(f"failed: the tempo is {tempo}, and not {wanted}")
         time.sleep(0.1)
@@ -49,9 +40,9 @@ signal.alarm(TIME_LIMIT_SECONDS)
 site = serve_site()
 with tempfile.TemporaryDirectory(ignore_cleanup_errors=True) as folder:
     with contextlib.closing(Chromium(folder)) as chromium:
-        page = open_page(chromium, site)
+        page = chromium.open_page(site)
         expect_tempo(chromium, page, "126 bpm")
-        evaluate(chromium, page, f"{TEMPO}.focus()")
+        chromium.evaluate(page, f"{TEMPO}.focus()")
         end_key = {"key": "End", "windowsVirtualKeyCode": 35}
         for kind in ["rawKeyDown", "keyUp"]:
             chromium.call("Input.dispatchKeyEvent", page, type=kind, **end_key)
@@ -60,5 +51,5 @@ with tempfile.TemporaryDirectory(ignore_cleanup_errors=True) as folder:
         crash(chromium)
 
     with contextlib.closing(Chromium(folder)) as chromium:
-        expect_tempo(chromium, open_page(chromium, site), "200 bpm")
+        expect_tempo(chromium, chromium.open_page(site), "200 bpm")
         print("passed: a change outlasts a crash")
