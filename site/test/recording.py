@@ -61,6 +61,12 @@ class Studio:
         self.browser.open_page("about:blank")
         wait_until("the tab to be hidden", lambda: self.evaluate("document.hidden"))
 
+    def go_offline(self):
+        self.browser.call("Network.enable", self.tab)
+        self.browser.call("Network.setCacheDisabled", self.tab, cacheDisabled=True)
+        speeds = {"latency": 0, "downloadThroughput": -1, "uploadThroughput": -1}
+        self.browser.call("Network.emulateNetworkConditions", self.tab, offline=True, **speeds)
+
     def take_file(self, seconds=PATIENCE_SECONDS):
         wait_until("the file", self.file.exists, seconds)
         digest = hashlib.sha256(self.file.read_bytes()).hexdigest()
@@ -100,6 +106,13 @@ def check_change_while_hidden(studio, open_studio):
     )
 
 
+def check_offline_recording(studio):
+    studio.set_length("15:00")
+    studio.go_offline()
+    studio.start_recording()
+    expect(studio.take_file() == LONGEST_DIGEST, "a page that has gone offline makes the same file")
+
+
 signal.signal(signal.SIGALRM, lambda *_: sys.exit("The checks took too long."))
 signal.alarm(TIME_LIMIT_SECONDS)
 site = serve_site()
@@ -112,3 +125,4 @@ with tempfile.TemporaryDirectory(ignore_cleanup_errors=True) as folder:
 
         check_hidden_recording(open_studio())
         check_change_while_hidden(open_studio(), open_studio)
+        check_offline_recording(open_studio())

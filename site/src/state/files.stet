@@ -1,6 +1,7 @@
 // Takes the show out of the page, as a recording or as a file to open again.
 import json
 import storage
+import worker
 import widgets/toasts
 import ../rules/examples { Example }
 import ../rules/show { Show }
@@ -33,18 +34,30 @@ pub action record() {
   recorded = studio.show
   length = studio.timeline.length * ms_per_tenth
   flagged = studio.arranged.flagged().size
-  var mixer = Mixer(score.whole_show(studio.arranged))
+  sounds = score.whole_show(studio.arranged)
+  @percent_recorded = 0
   var bytes = wav.header(u32(length * samples_per_ms))
-  while mixer.position < length {
-    @percent_recorded = mixer.position * 100 / length
 
-    // This lets the page draw, and answer clicks.
-    await sleep(1ms)
+  // A worker does the mixing, since a hidden tab hears from one at once, but may wait a minute for
+  // a timer. A page that has gone offline can't load the worker, and mixes for itself.
+  var in_worker = await worker.keep(() => Mixer(sounds))
+  var in_page = Mixer(sounds)
+  for position in 0..length by block_ms {
+    @percent_recorded = position * 100 / length
+    ms = min(block_ms, length - position)
+    block = if edit in_worker is some(kept) {
+      await kept.run((edit mixer) => mixer.next_block(ms))
+    } else {
+      // This lets the page draw, and answer clicks.
+      await sleep(1ms)
+      in_page.next_block(ms)
+    }
+
     if studio.saved_show != recorded {
       return toasts.show("The show was changed, so its recording was stopped.", kind: :warning)
     }
 
-    wav.add_samples(edit bytes, mixer.next_block(min(block_ms, length - mixer.position)))
+    wav.add_samples(edit bytes, block)
   }
 
   Files.download(Files.from_bytes("radio-show.wav", "audio/wav", bytes))
