@@ -1,5 +1,5 @@
 import json
-import test_tabs { BrowserTab, css, open_tab, wait }
+import test_tabs { BrowserTab, css, open_blank_tab, open_tab, wait }
 import ./rules/examples { Example }
 import ./rules/notation
 import ./rules/pace { Pace }
@@ -84,6 +84,15 @@ pub fn open_show(show: Show) -> BrowserTab {
 
 pub fn open_phrase_show(length: Time, breaks: [(Time, Time)]) -> BrowserTab {
   open_show(phrase_show(length, breaks))
+}
+
+// The Breakfast Programme, freshly loaded on a touch screen.
+pub fn open_by_touch(width: Int) -> BrowserTab {
+  tab = open_blank_tab()
+  tab.add_touch_screen()
+  tab.resize(width, 800)
+  tab.visit("/")
+  tab
 }
 
 // The bars that the timeline draws in a gap, which is counted from 1.
