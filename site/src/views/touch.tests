@@ -1,3 +1,4 @@
+import random
 import test_tabs { BrowserTab, css }
 import ../helpers { FakeSpeaker, listen, open_by_touch }
 import ../state/speaker { Speaker }
@@ -33,4 +34,41 @@ test "a sideways drag sets Ring out, and one Undo turns it off" {
   expect readings(tab)[3] == "2.0 s" and tab.value("Ring out") == "20"
   tab.tap("Undo")
   expect readings(tab)[3] == "Off" and tab.value("Ring out") == "0" and tab.is_disabled("Undo")
+}
+
+// The finger lands on the target and wavers. Then it goes `dy` down the screen, at a slant.
+fn swipe(tab: BrowserTab, target: Str, x: F64, dy: F64, edit dice: random.Rng) {
+  tab.finger_down(target, x, 12.0)
+  top = tab.bounding_box(target).y
+  tab.finger_move(target, x + F64(dice.between(-10, 10)), 12.0)
+  listen(50ms)
+  tab.finger_move(target, x, 12.0)
+  tab.finger_move(target, x + F64(dice.between(-50, 50)), 12.0 + dy)
+  tab.finger_up()
+  listen(50ms)
+  expect (tab.bounding_box(target).y - top) * dy > 0.0
+}
+
+test "a swipe up or down from any control that takes a drag scrolls, and changes nothing" {
+  set_time_limit(240s)
+  tab = open_by_touch(390)
+  var dice = random.new(each(1, 2))
+  sliders = ["Tempo", "Tempo leeway", "Longest silence", "Ring out", "Roughest join"]
+  settings = sliders.map(label => tab.value(label))
+  tab.tap("Play the show")
+
+  // These are in a gap, on a break and on its edge.
+  for x in [70.0, 147.0, 165.0] {
+    for dy in [-70.0, 70.0] { swipe(tab, "Announcer", x, dy, edit dice) }
+    expect tab.is_visible("Pause the show") and tab.is_disabled("Undo")
+  }
+
+  for label in sliders {
+    for dy in [-70.0, 70.0] { swipe(tab, label, F64(dice.between(40, 300)), dy, edit dice) }
+    expect tab.is_visible("Pause the show") and tab.is_disabled("Undo")
+  }
+
+  // A finger that lands on the piano roll sounds its note, which stops the playback.
+  for dy in [-70.0, 70.0] { swipe(tab, "Notes of bar 1", 100.0, dy, edit dice) }
+  expect tab.stored(:unsent, "show") is none and sliders.map(label => tab.value(label)) == settings
 }
