@@ -1,6 +1,6 @@
 import random
-import test_tabs { BrowserTab, css }
-import ../helpers { FakeSpeaker, listen, open_by_touch }
+import test_tabs { BrowserTab, css, role }
+import ../helpers { FakeSpeaker, listen, open_by_touch, saved_breaks }
 import ../state/speaker { Speaker }
 
 with test_tabs, Speaker = FakeSpeaker {}
@@ -38,12 +38,13 @@ test "a sideways drag sets Ring out, and one Undo turns it off" {
 
 // The finger lands on the target and wavers. Then it goes `dy` down the screen, at a slant.
 fn swipe(tab: BrowserTab, target: Str, x: F64, dy: F64, edit dice: random.Rng) {
-  tab.finger_down(target, x, 12.0)
+  y = tab.bounding_box(target).height / 2.0
+  tab.finger_down(target, x, y)
   top = tab.bounding_box(target).y
-  tab.finger_move(target, x + F64(dice.between(-10, 10)), 12.0)
+  tab.finger_move(target, x + F64(dice.between(-10, 10)), y)
   listen(50ms)
-  tab.finger_move(target, x, 12.0)
-  tab.finger_move(target, x + F64(dice.between(-50, 50)), 12.0 + dy)
+  tab.finger_move(target, x, y)
+  tab.finger_move(target, x + F64(dice.between(-50, 50)), y + dy)
   tab.finger_up()
   listen(50ms)
   expect (tab.bounding_box(target).y - top) * dy > 0.0
@@ -69,6 +70,46 @@ test "a swipe up or down from any control that takes a drag scrolls, and changes
   }
 
   // A finger that lands on the piano roll sounds its note, which stops the playback.
-  for dy in [-70.0, 70.0] { swipe(tab, "Notes of bar 1", 100.0, dy, edit dice) }
+  for dy in [-70.0, 70.0] {
+    swipe(tab, role(:img, "Notes of bar 1"), 100.0, dy, edit dice)
+  }
+
   expect tab.stored(:unsent, "show") is none and sliders.map(label => tab.value(label)) == settings
+}
+
+test "a tap sets a slider in a step of its own, and the keys and the mouse do after a swipe" {
+  set_time_limit(120s)
+  tab = open_by_touch(390)
+  var dice = random.new(1)
+  tab.tap("Ring out")
+  tab.finger_down("Ring out", tab.bounding_box("Ring out").width - 2.0, 12.0)
+  tab.finger_up()
+  expect readings(tab)[3] == "2.0 s"
+  tab.tap("Undo")
+  expect readings(tab)[3] == "1.0 s"
+
+  swipe(tab, "Ring out", 40.0, -70.0, edit dice)
+  tab.press_in("Ring out", "right")
+  expect readings(tab)[3] == "1.1 s"
+
+  swipe(tab, "Ring out", 40.0, 70.0, edit dice)
+  tab.point_at("Ring out", 300.0, 12.0)
+  tab.pointer_down()
+  expect readings(tab)[3] == "1.8 s"
+  tab.point_at("Ring out", 0.0, -60.0)
+  tab.pointer_up()
+  expect readings(tab)[3] == "Off"
+}
+
+test "a finger drags a break by a little or a lot" {
+  set_time_limit(120s)
+  tab = open_by_touch(390)
+
+  // A second is seven pixels.
+  for (from, to, start) in [(147.0, 154.0, 190), (154.0, 84.0, 90)] {
+    tab.finger_down("Announcer", from, 12.0)
+    tab.finger_move("Announcer", to, 12.0)
+    tab.finger_up()
+    expect saved_breaks(tab)[0] == (start, start + 60)
+  }
 }

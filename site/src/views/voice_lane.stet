@@ -5,6 +5,7 @@ import ../rules/timeline { Break, Time }
 import ../state/breaks
 import ../state/selection
 import ../state/studio
+import ./pointer { Pointer }
 
 // A press that moves fewer pixels than this is a click.
 const drag_pixels = 4.0
@@ -13,7 +14,7 @@ const drag_pixels = 4.0
 var pressed_grip: Grip? = none
 
 // The pointer that's down, where it went down, and what it took hold of.
-data Press { pointer: Int, x: F64, grip: Grip }
+data Press { pointer: Pointer, x: F64, grip: Grip }
 
 var held: Press? = none
 
@@ -27,16 +28,22 @@ fn take_hold(event: PointerEvent) {
   if event.button != 0 or studio.gesture is not none { return }
   from = time_under(event)
   grip = on_break else Grip.new(studio.timeline.gap_at(from) else return)
-  @held = Press { pointer: event.id, x: event.x, grip }
+  @held = Press { pointer: Pointer(event), x: event.x, grip }
   studio.hold(:drag(Drag { grip, from }))
+}
+
+fn follow(event: PointerEvent) {
+  edit press = @held else return
+  if event.id != press.pointer.id { return }
+  press.pointer.follow(event)
+  if press.pointer.intent == :drag { move_to(event) }
 }
 
 // The break is picked as it's moved or let go. To pick it any sooner would take away a field that's
 // half typed before its entry was made.
-fn follow(event: PointerEvent) {
+fn move_to(event: PointerEvent) {
   press = @held else return
   some(:drag(drag)) = studio.gesture else return
-  if event.id != press.pointer { return }
   if drag.to is none and (event.x - press.x).abs() < drag_pixels { return }
   studio.hold(:drag(Drag { ..drag, to: time_under(event) }))
   selection.pick_part(:talk(press.grip.index()))
@@ -44,13 +51,19 @@ fn follow(event: PointerEvent) {
 
 fn release(event: PointerEvent) {
   press = @held else return
-  if event.id != press.pointer { return }
+  if event.id != press.pointer.id { return }
+  if press.pointer.intent == :scroll { return give_up(event) }
+  if press.pointer.intent == :unsure { move_to(event) }
   if studio.gesture is not none or press.grip is not :new(_) {
     selection.pick_part(:talk(press.grip.index()))
   }
 
   studio.finish_gesture()
   @held = none
+}
+
+fn give_up(event: PointerEvent) {
+  if event.id == @held?.pointer.id { studio.cancel_gesture() }
 }
 
 pub view VoiceLane() {
@@ -63,7 +76,7 @@ pub view VoiceLane() {
     on.pointerdown={take_hold(event)}
     on.pointermove={follow(event)}
     on.pointerup={release(event)}
-    on.pointercancel={if event.id == @held?.pointer { studio.cancel_gesture() }}
+    on.pointercancel={give_up(event)}
   >
     if studio.timeline.breaks.is_empty() {
       <p class="hint">"Drag here to give the announcer a turn."</p>
