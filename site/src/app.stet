@@ -12,6 +12,7 @@ import ./views/break_panel { BreakPanel }
 import ./views/editor { Editor }
 import ./views/gap_panel { GapPanel }
 import ./views/join_table { JoinTable }
+import ./views/pointer { stops_scrolling }
 import ./views/schedule { Schedule }
 import ./views/settings { Settings }
 import ./views/toolbar { Toolbar }
@@ -49,7 +50,11 @@ fn run(command: Command) {
 view Page() {
   var listener = shortcuts.Listener()
 
-  <div class="studio dark" on.keydown={if @listener.press(event, commands) is some(id) { run(id) }}>
+  <div
+    class="studio dark"
+    on.keydown={if @listener.press(event, commands) is some(id) { run(id) }}
+    on.touchstart={if stops_scrolling(event.handle) { studio.cancel_gesture() }}
+  >
     <header class="masthead">
       <hgroup>
         <h1>"Between the Announcer’s Words"</h1>

@@ -11,14 +11,16 @@ sys.dont_write_bytecode = True
 from chromium import Chromium, serve_site
 
 TIME_LIMIT_SECONDS = 300
-CONTROLS = ["[aria-label=Tempo]", ".voice-lane", "[aria-label='Notes of bar 1']"]
 IS_CHANGED = """!document.querySelector("[aria-label=Undo]").disabled"""
+
+# Each has how far down the window it's tapped. The tap on the slider is a near miss, which counts.
+CONTROLS = {"[aria-label=Tempo]": 86, ".voice-lane": 100, "[aria-label='Notes of bar 1']": 100}
 
 # The control is pinned to the window, so that it's under the finger however far the page has got.
 # Chromium marks a touch that stops a coasting page as one that can't be canceled.
 PIN = """{{
   const control = document.querySelector("{selector}");
-  control.style.cssText = "position: fixed; z-index: 9; left: 0; top: 90px; width: 200px";
+  control.style.cssText = "position: fixed; z-index: 9; inset: 90px 0 auto; width: 200px";
   const notice = (event) => (window.wasCoasting = !event.cancelable);
   control.addEventListener("touchstart", notice);
 }}"""
@@ -39,15 +41,15 @@ def open_phone(browser, address):
 def stroke(browser, tab, x, heights):
     """Each step is said to take 10 ms, so the finger's speed doesn't depend on the machine's."""
     kinds = ["touchStart"] + ["touchMove"] * (len(heights) - 1) + ["touchEnd"]
-    points = [[{"x": x, "y": y}] for y in heights] + [[]]
+    points = [[{"x": x, "y": y, "radiusX": 12, "radiusY": 12}] for y in heights] + [[]]
     start = time.time()
     for step, (kind, touches) in enumerate(zip(kinds, points)):
         event = {"type": kind, "touchPoints": touches, "timestamp": start + step / 100}
         browser.call("Input.dispatchTouchEvent", tab, **event)
 
 
-def tap(browser, tab):
-    stroke(browser, tab, 10, [100])
+def tap(browser, tab, selector):
+    stroke(browser, tab, 10, [CONTROLS[selector]])
     time.sleep(1)
 
 
@@ -59,11 +61,15 @@ def check(selector, address):
             browser.evaluate(tab, PIN.format(selector=selector))
             stroke(browser, tab, 385, range(700, 500, -30))
             time.sleep(0.1)
-            tap(browser, tab)
+            tap(browser, tab, selector)
             if not browser.evaluate(tab, "wasCoasting"):
                 return None
             was_changed = browser.evaluate(tab, IS_CHANGED)
-            tap(browser, tab)
+
+            # At the top, no other control is there to take a near miss.
+            browser.evaluate(tab, "scrollTo(0, 0)")
+            time.sleep(0.5)
+            tap(browser, tab, selector)
             return not was_changed and browser.evaluate(tab, IS_CHANGED)
 
 

@@ -1,5 +1,6 @@
-// A pointer that's down on a control that's dragged sideways. A finger may have landed there only to
-// scroll the page, so it mustn't change anything until it has shown what it means.
+// A pointer that's down on a control that's dragged sideways. A finger may have landed there only
+// to scroll the page, so it mustn't change anything until it has shown what it means.
+import browser
 
 // A browser starts to scroll before a finger has gone this far, which is 15 pixels in Chromium.
 const waver_pixels = 16.0
@@ -13,6 +14,10 @@ pub type Pointer { pub readonly id: Int, x: F64, y: F64, pub readonly intent: In
 // A pen can scroll as a finger does.
 pub fn is_finger(event: PointerEvent) -> Bool { event.touch or event.pen }
 
+// Whether a touchstart is from a finger that has landed to stop the page coasting, and so is no
+// tap. The browser marks those as ones that can't be canceled.
+pub fn stops_scrolling(touch: EventHandle) -> Bool { browser.event_of(touch)?.cancelable == false }
+
 pub fn Pointer.new(event: PointerEvent) -> Pointer {
   intent: Intent = if is_finger(event) { :unsure } else { :drag }
   Pointer { id: event.id, x: event.client_x, y: event.client_y, intent }
@@ -24,7 +29,7 @@ pub fn Pointer.follow(edit self, event: PointerEvent) {
   @intent = if across > down { :drag } else { :scroll }
 }
 
-// The browser cancels a pointer when it takes over to scroll or zoom.
+// For when the browser says that it's scrolling or zooming.
 pub fn Pointer.cancel(edit self) { @intent = :scroll }
 
 fn intent_after(path: [(F64, F64)]) -> Intent {

@@ -4,7 +4,7 @@ import ../rules/pace { Bpm, Leeway, Silence }
 import ../rules/show { RingOut }
 import ../sound/band { Band }
 import ../state/studio
-import ./pointer { Pointer, is_finger }
+import ./pointer { Pointer, is_finger, stops_scrolling }
 import ./time_field { TimeField }
 import ./words
 
@@ -90,6 +90,10 @@ view Slider(label: Str, hint: Str, reading: Str, min: Int, max: Int, number: Int
     if @finger?.intent == :drag and @touched.take() is some(to) { on.slide(to) }
   }
 
+  fn give_up() {
+    if edit @finger is some(held) { held.cancel() }
+  }
+
   fn lift() {
     held = @finger.take() else return
     if held.intent == :unsure and @touched is some(to) { on.slide(to) }
@@ -111,7 +115,8 @@ view Slider(label: Str, hint: Str, reading: Str, min: Int, max: Int, number: Int
       on.pointerdown={press(event)}
       on.pointermove={follow(event)}
       on.pointerup={lift()}
-      on.pointercancel={if edit @finger is some(held) { held.cancel() }}
+      on.pointercancel={give_up()}
+      on.touchstart={if stops_scrolling(event.handle) { give_up() }}
       on.touchend={lift()}
       on.touchcancel={lift()}
     />
