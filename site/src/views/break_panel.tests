@@ -1,5 +1,5 @@
 import test_tabs { BrowserTab, css }
-import ../helpers { enter, open_phrase_show, saved_breaks, saved_show }
+import ../helpers { enter, open_by_touch, open_phrase_show, saved_breaks, saved_show }
 
 with test_tabs
 
@@ -90,6 +90,31 @@ test "a press anywhere on the lane makes a half-typed entry just as Enter does" 
     expect saved_show(tab) == wanted
     tab.click("Undo")
   }
+}
+
+fn tap_lane(tab: BrowserTab, seconds: F64) {
+  tab.finger_down("Announcer", seconds * 7.0, 20.0)
+  tab.finger_up()
+}
+
+test "by touch, a length that's half typed doesn't go to a break that's laid before its own" {
+  set_time_limit(120s)
+  tab = open_by_touch(390)
+  tap_lane(tab, 10.0)
+  tab.type("Lasts", "6")
+  tap_lane(tab, 1.0)
+  expect saved_breaks(tab) == [(100, 160), (180, 240), (710, 780), (1_040, 1_105)]
+}
+
+test "by touch, a time that's half typed goes to its own break when another is picked" {
+  set_time_limit(120s)
+  (field, first) = each(("Lasts", (180, 270)), ("Starts at", (90, 150)))
+  tab = open_by_touch(800)
+  tab.tap("Break 1")
+  tab.type(field, "9")
+  tab.tap("Break 2")
+  expect tab.is_enabled("Undo") and saved_breaks(tab) == [first, (710, 780), (1_040, 1_105)]
+  expect tab.attribute("Break 2", "aria-pressed") == "true" and tab.value("Starts at") == "1:11.0"
 }
 
 test "an entry that's made during a drag does what it would have done after it" {
