@@ -1,5 +1,7 @@
-import test_tabs { BrowserTab, css }
-import ../helpers { enter, open_by_touch, open_phrase_show, saved_breaks, saved_show }
+import test_tabs { BrowserTab, css, wait }
+import ../helpers {
+  enter, open_by_touch, open_phrase_show, phrase_show, saved_breaks, saved_show, store_show,
+}
 
 with test_tabs
 
@@ -115,6 +117,54 @@ test "by touch, a time that's half typed goes to its own break when another is p
   tab.tap("Break 2")
   expect tab.is_enabled("Undo") and saved_breaks(tab) == [first, (710, 780), (1_040, 1_105)]
   expect tab.attribute("Break 2", "aria-pressed") == "true" and tab.value("Starts at") == "1:11.0"
+}
+
+test "a finger's tap or drag anywhere on the lane makes a half-typed entry just as Enter does" {
+  set_time_limit(240s)
+  (field, text) = each(entries[0], entries[1])
+
+  // Both last as long as a new one, so nothing under Lasts would show that it's another break.
+  tab = open_phrase_show(400, [(125, 165), (300, 340)])
+  tab.press_in("Break 1", "enter")
+  enter(tab, field, text)
+  wanted = saved_show(tab)
+  second = tab.bounding_box("Announcer").width / 40.0
+
+  // These are in each gap and each break, and on an edge.
+  for seconds in [3.0, 15.0, 16.4, 25.0, 32.0, 36.0] {
+    for pixels in [0.0, 8.0, 60.0] {
+      tab.click("Undo")
+      tab.press_in("Break 1", "enter")
+      tab.type(field, text)
+      tab.finger_down("Announcer", seconds * second, 20.0)
+      if pixels > 0.0 {
+        tab.finger_move("Announcer", seconds * second + pixels, 20.0)
+      }
+
+      tab.finger_up()
+      expect saved_show(tab) == wanted
+    }
+  }
+}
+
+test "a swipe that starts on the lane leaves a time half typed" {
+  set_time_limit(120s)
+  tab = open_by_touch(390)
+  tab.tap("Break 1")
+  tab.type("Starts at", "1")
+  tab.finger_down("Announcer", 70.0, 20.0)
+  tab.finger_move("Announcer", 90.0, -50.0)
+  tab.finger_up()
+  expect tab.is_disabled("Undo") and tab.is_focused("Starts at") and tab.value("Starts at") == "1"
+}
+
+test "a length that's half typed doesn't go to a break that takes its own break's number" {
+  tab = open_first_break()
+  tab.type("Lasts", "6")
+  store_show(tab, phrase_show(400, [(20, 70), (125, 175), (300, 320)]))
+  wait(1s)
+  tab.press("enter")
+  expect saved_breaks(tab)[0] == (20, 70)
 }
 
 test "an entry that's made during a drag does what it would have done after it" {
