@@ -5,7 +5,7 @@ import ../rules/timeline { Break, Time }
 import ../state/breaks
 import ../state/selection
 import ../state/studio
-import ./pointer { Pointer }
+import ./pointer { Pointer, leave_field }
 
 // A press that moves fewer pixels than this is a click.
 const drag_pixels = 4.0
@@ -35,8 +35,11 @@ fn take_hold(event: PointerEvent) {
 fn follow(event: PointerEvent) {
   edit press = @held else return
   if event.id != press.pointer.id { return }
+  was_unsure = press.pointer.intent == :unsure
   press.pointer.follow(event)
-  if press.pointer.intent == :drag { move_to(event) }
+  if press.pointer.intent != :drag { return }
+  if was_unsure { await leave_field() }
+  move_to(event)
 }
 
 // The break is picked as it's moved or let go. To pick it any sooner would take away a field that's
@@ -53,7 +56,11 @@ fn release(event: PointerEvent) {
   press = @held else return
   if event.id != press.pointer.id { return }
   if press.pointer.intent == :scroll { return give_up(event) }
-  if press.pointer.intent == :unsure { move_to(event) }
+  if press.pointer.intent == :unsure {
+    await leave_field()
+    move_to(event)
+  }
+
   if studio.gesture is not none or press.grip is not :new(_) {
     selection.pick_part(:talk(press.grip.index()))
   }
@@ -74,8 +81,8 @@ pub view VoiceLane() {
     aria-label="Announcer"
     tabindex="-1"
     on.pointerdown={take_hold(event)}
-    on.pointermove={follow(event)}
-    on.pointerup={release(event)}
+    on.pointermove={await follow(event)}
+    on.pointerup={await release(event)}
     on.pointercancel={give_up(event)}
   >
     if studio.timeline.breaks.is_empty() {
