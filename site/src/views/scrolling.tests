@@ -1,4 +1,5 @@
 // What a pointer does on a timeline that scrolls while it's down.
+import random
 import test_tabs { BrowserTab, becomes_true, css, open_tab }
 import ../helpers { FakeSpeaker, enter, listen, saved_breaks }
 import ../state/speaker { Speaker }
@@ -38,4 +39,43 @@ test "a click on a break only picks it if the timeline scrolls just then, and a 
   expect saved_breaks(tab) == [(180, 240), (start, start + 70), (1_040, 1_105)]
   expect tab.attribute("Break 2", "aria-pressed") == "true"
   expect tab.is_visible("Pause the show") == (start == 710)
+}
+
+type Scroll = still | playback | wheel
+
+// Gives the breaks after a drag that begins at `x` with the timeline at its start, and undoes it.
+fn breaks_after(tab: BrowserTab, x: F64, pixels: F64, scroll: Scroll) -> List<(Int, Int)> {
+  tab.type("Playhead", "149")
+  if not tab.is_visible("Pause the show") { tab.click("Play the show") }
+  expect becomes_true(5s, () => scrolled(tab) == 0.0)
+  before = saved_breaks(tab)
+  point_at_lane(tab, x)
+  tab.pointer_down()
+  if scroll == :playback { listen(500ms) }
+  if scroll == :wheel { tab.scroll_by(css("#schedule"), 90.0, 0.0) }
+  expect becomes_true(5s, () => (scrolled(tab) >= 35.0) == (scroll != :still))
+  point_at_lane(tab, x + pixels)
+  tab.pointer_up()
+  listen(50ms)
+  after = saved_breaks(tab)
+  if after != before { tab.click("Undo") }
+  after
+}
+
+test "a press on the lane does the same, whatever scrolls the timeline while it's down" {
+  set_time_limit(240s)
+  tab = play_from("5:00", 0)
+  var dice = random.new(1)
+
+  // These are in a gap, on Break 2, and on each of its edges.
+  for x in [350.0, 521.0, 500.0, 543.0] {
+    slip = F64(dice.between(-3, 3))
+    expect breaks_after(tab, x, slip, :playback) == breaks_after(tab, x, slip, :still)
+    for pixels in [F64(dice.between(-30, -8)), F64(dice.between(8, 30))] {
+      wanted = breaks_after(tab, x, pixels, :still)
+      expect wanted != saved_breaks(tab)
+      expect breaks_after(tab, x, pixels, :playback) == wanted
+      expect breaks_after(tab, x, pixels, :wheel) == wanted
+    }
+  }
 }
