@@ -30,8 +30,11 @@ pub fn Pointer.new(event: PointerEvent) -> Pointer {
   Pointer { id: event.id, x: event.client_x, y: event.client_y, intent }
 }
 
+// How far it has gone to the right. It's measured in the window, since what's under it may scroll.
+pub fn Pointer.shift(self, event: PointerEvent) -> F64 { event.client_x - @x }
+
 pub fn Pointer.follow(edit self, event: PointerEvent) {
-  (across, down) = ((event.client_x - @x).abs(), (event.client_y - @y).abs())
+  (across, down) = (@shift(event).abs(), (event.client_y - @y).abs())
   if event.id != @id or @intent != :unsure or max(across, down) < waver_pixels { return }
   @intent = if across > down { :drag } else { :scroll }
 }

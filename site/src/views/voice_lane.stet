@@ -13,20 +13,20 @@ const drag_pixels = 4.0
 // The part of a break that a press has landed on, while the event bubbles up to the lane.
 var pressed_grip: Grip? = none
 
-// The pointer that's down, where it went down, and what it took hold of.
+// The pointer that's down, where on the lane it went down, and what it took hold of.
 data Press { pointer: Pointer, x: F64, grip: Grip }
 
 var held: Press? = none
 
-fn time_under(event: PointerEvent) -> Time {
+fn time_at(x: F64, lane_width: F64) -> Time {
   length = studio.timeline.length
-  (event.x / event.width * F64(length)).round().to_int_clamped(0, length)
+  (x / lane_width * F64(length)).round().to_int_clamped(0, length)
 }
 
 fn take_hold(event: PointerEvent) {
   on_break = @pressed_grip.take()
   if event.button != 0 or studio.gesture is not none { return }
-  from = time_under(event)
+  from = time_at(event.x, event.width)
   grip = on_break else Grip.new(studio.timeline.gap_at(from) else return)
   @held = Press { pointer: Pointer(event), x: event.x, grip }
   studio.hold(:drag(Drag { grip, from }))
@@ -47,8 +47,9 @@ fn follow(event: PointerEvent) {
 fn move_to(event: PointerEvent) {
   press = @held else return
   some(:drag(drag)) = studio.gesture else return
-  if drag.to is none and (event.x - press.x).abs() < drag_pixels { return }
-  studio.hold(:drag(Drag { ..drag, to: time_under(event) }))
+  shift = press.pointer.shift(event)
+  if drag.to is none and shift.abs() < drag_pixels { return }
+  studio.hold(:drag(Drag { ..drag, to: time_at(press.x + shift, event.width) }))
   selection.pick_part(:talk(press.grip.index()))
 }
 
