@@ -1,7 +1,7 @@
 // What a pointer does on a timeline that scrolls while it's down.
 import random
-import test_tabs { BrowserTab, becomes_true, css, open_tab }
-import ../helpers { FakeSpeaker, enter, listen, saved_breaks }
+import test_tabs { BrowserTab, becomes_true, css, open_tab, wait }
+import ../helpers { FakeSpeaker, enter, listen, open_by_touch, saved_breaks }
 import ../state/speaker { Speaker }
 
 with test_tabs, Speaker = FakeSpeaker {}
@@ -78,4 +78,50 @@ test "a press on the lane does the same, whatever scrolls the timeline while it'
       expect breaks_after(tab, x, pixels, :wheel) == wanted
     }
   }
+}
+
+fn point_at_ruler(tab: BrowserTab, x: F64) { tab.point_at(css("#schedule"), x + 3.0, 12.0) }
+
+// The clock, in tenths of a second.
+fn clock(tab: BrowserTab) -> Int {
+  (minutes, seconds) = tab.texts(css(".clock b"))[0].replace(".", "").cut(':')
+  (minutes.to_int() else panic("no minutes")) * 600 + (seconds?.to_int() else panic("no seconds"))
+}
+
+fn is_playhead_in_view(tab: BrowserTab) -> Bool {
+  tab.bounding_box(css(".playhead")).overlaps(tab.bounding_box(css("#schedule")))
+}
+
+test "a playhead that's dragged while the show plays goes on from there, and is followed again" {
+  set_time_limit(120s)
+  tab = play_from("15:00", 0)
+  point_at_ruler(tab, 700.0)
+  tab.pointer_down()
+  for step in 1..=21 {
+    wait(25ms)
+    point_at_ruler(tab, 700.0 + F64(step))
+  }
+
+  tab.pointer_up()
+  expect (clock(tab) - 1_030).abs() <= 1
+  expect becomes_true(5s, () => scrolled(tab) == 630.0)
+  listen(10s)
+  expect clock(tab) >= 1_129 and is_playhead_in_view(tab)
+  expect becomes_true(5s, () => scrolled(tab) >= 700.0)
+}
+
+test "a playhead that a finger drags while the show plays goes on from there" {
+  set_time_limit(120s)
+  tab = open_by_touch(390)
+  tab.tap("Play the show")
+  tab.finger_down(css("#schedule"), 213.0, 12.0)
+  for x in [231.0, 240.0, 248.0] {
+    wait(25ms)
+    tab.finger_move(css("#schedule"), x, 12.0)
+  }
+
+  tab.finger_up()
+  expect (clock(tab) - 350).abs() <= 1 and tab.is_visible("Pause the show")
+  listen(500ms)
+  expect becomes_true(5s, () => scrolled(tab) >= 175.0)
 }
