@@ -1,4 +1,5 @@
 // The show laid out in time, with a lane for the music and a lane for the announcer.
+import browser
 import ../state/player
 import ../state/studio
 import ./music_lane { MusicLane }
@@ -8,16 +9,42 @@ import ./words
 // A long show scrolls sideways, so that its bars stay wide enough to see.
 const least_pixels_per_second = 7
 
+// The pointer that's down on the ruler. The timeline keeps still for it, since the playhead goes to
+// whatever time is under it.
+var scrubbing: Int? = none
+
+fn take_playhead(event: PointerEvent) {
+  if event.button != 0 { return }
+  @scrubbing = event.id
+  stop_gliding()
+}
+
+// The browser runs a smooth scroll a frame or two ahead of the page, so once isn't enough.
+action stop_gliding() {
+  restart if running
+
+  scroller = document.element("div#schedule")
+  left = scroller.scroll_left
+  for _ in 0..4 {
+    if @scrubbing is none { return }
+    scroller.scroll_to(left: left, behavior: :instant)
+    _ = await Window.next_frame()
+  }
+}
+
+fn let_go(event: PointerEvent) {
+  if event.id == @scrubbing { @scrubbing = none }
+}
+
 pub view Schedule() {
   // Every five seconds, the playhead is brought back near the left edge.
   live stretch = player.time / 50
 
   task follow_playhead {
-    restart on @stretch, player.is_on_air
+    run while player.is_on_air and @scrubbing is none
+    restart on @stretch
 
-    if player.is_on_air {
-      Window.scroll("schedule", max(@stretch * 5 - 10, 0) * least_pixels_per_second, 0)
-    }
+    Window.scroll("schedule", max(@stretch * 5 - 10, 0) * least_pixels_per_second, 0)
   }
 
   <div class="schedule">
@@ -65,6 +92,9 @@ view Ruler() {
         max={@length}
         value={player.time}
         on.input={player.seek(value)}
+        on.pointerdown={take_playhead(event)}
+        on.pointerup={let_go(event)}
+        on.pointercancel={let_go(event)}
       />
     </div>
   </div>
