@@ -15,7 +15,8 @@ pub type Pointer { pub readonly id: Int, x: F64, y: F64, pub readonly intent: In
 pub fn is_finger(event: PointerEvent) -> Bool { event.touch or event.pen }
 
 // Whether a touchstart is from a finger that has landed to stop the page coasting, and so is no
-// tap. The browser marks those as ones that can't be canceled.
+// tap. The browser marks those as ones that can't be canceled. It would do the same to a tap that
+// just misses its control, if `Page` didn't listen for touchstart all over.
 pub fn stops_scrolling(touch: EventHandle) -> Bool { browser.event_of(touch)?.cancelable == false }
 
 // A mouse leaves a half-typed field as it's pressed, which makes the entry. A finger leaves it only
