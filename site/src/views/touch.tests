@@ -36,6 +36,10 @@ test "a sideways drag sets Ring out, and one Undo turns it off" {
   expect readings(tab)[3] == "Off" and tab.value("Ring out") == "0" and tab.is_disabled("Undo")
 }
 
+// A control is scrolled only as far as the window's bottom edge, so the first makes room for the
+// second.
+const up_and_down = [-90.0, 65.0]
+
 // The finger lands on the target and wavers. Then it goes `dy` down the screen, at a slant.
 fn swipe(tab: BrowserTab, target: Str, x: F64, dy: F64, edit dice: random.Rng) {
   y = tab.bounding_box(target).height / 2.0
@@ -44,7 +48,7 @@ fn swipe(tab: BrowserTab, target: Str, x: F64, dy: F64, edit dice: random.Rng) {
   tab.finger_move(target, x + F64(dice.between(-10, 10)), y)
   listen(50ms)
   tab.finger_move(target, x, y)
-  tab.finger_move(target, x + F64(dice.between(-50, 50)), y + dy)
+  tab.finger_move(target, x + dy * F64(dice.between(-7, 7)) / 10.0, y + dy)
   tab.finger_up()
   listen(50ms)
   expect (tab.bounding_box(target).y - top) * dy > 0.0
@@ -60,17 +64,17 @@ test "a swipe up or down from any control that takes a drag scrolls, and changes
 
   // These are in a gap, on a break and on its edge.
   for x in [70.0, 147.0, 165.0] {
-    for dy in [-70.0, 70.0] { swipe(tab, "Announcer", x, dy, edit dice) }
+    for dy in up_and_down { swipe(tab, "Announcer", x, dy, edit dice) }
     expect tab.is_visible("Pause the show") and tab.is_disabled("Undo")
   }
 
   for label in sliders {
-    for dy in [-70.0, 70.0] { swipe(tab, label, F64(dice.between(40, 300)), dy, edit dice) }
+    for dy in up_and_down { swipe(tab, label, F64(dice.between(50, 290)), dy, edit dice) }
     expect tab.is_visible("Pause the show") and tab.is_disabled("Undo")
   }
 
   // A finger that lands on the piano roll sounds its note, which stops the playback.
-  for dy in [-70.0, 70.0] {
+  for dy in up_and_down {
     swipe(tab, role(:img, "Notes of bar 1"), 100.0, dy, edit dice)
   }
 
@@ -88,11 +92,11 @@ test "a tap sets a slider in a step of its own, and the keys and the mouse do af
   tab.tap("Undo")
   expect readings(tab)[3] == "1.0 s"
 
-  swipe(tab, "Ring out", 40.0, -70.0, edit dice)
+  swipe(tab, "Ring out", 40.0, up_and_down[0], edit dice)
   tab.press_in("Ring out", "right")
   expect readings(tab)[3] == "1.1 s"
 
-  swipe(tab, "Ring out", 40.0, 70.0, edit dice)
+  swipe(tab, "Ring out", 40.0, up_and_down[1], edit dice)
   tab.point_at("Ring out", 300.0, 12.0)
   tab.pointer_down()
   expect readings(tab)[3] == "1.8 s"
