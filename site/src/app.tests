@@ -1,6 +1,10 @@
 import json
 import test_tabs { becomes_true, css, open_tab, wait }
-import ./helpers { FakeSpeaker, bars_in, open_phrase_show, phrase_show, start_from, store_show }
+import ./helpers/fake_speaker { FakeSpeaker }
+import ./helpers/opening_tabs { open_phrase_show, store_show }
+import ./helpers/reading_back { bars_in }
+import ./helpers/sample_shows { phrase_show }
+import ./helpers/steps { start_from }
 import ./rules/sketch
 
 with test_tabs

@@ -13,8 +13,8 @@
   // This is 60 dB down, and well above a WAV's rounding.
   const INAUDIBLE = 0.001;
 
-  // The tune of `phrase_show` in helpers.tests. The first gap has bars 1, 4, 5 and 6, so the join
-  // 1 → 4 comes at two seconds. Each of the other five has the ending alone.
+  // The tune of `phrase_show` in sample_shows.tests. The first gap has bars 1, 4, 5 and 6, so the
+  // join 1 → 4 comes at two seconds. Each of the other five has the ending alone.
   const bar = (root, ...notes) => ({
     chord: { root, quality: "major" },
     notes: notes.map(([first, last, pitch]) => ({ first, last, pitch })),

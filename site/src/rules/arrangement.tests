@@ -1,4 +1,4 @@
-import ../helpers { phrase_show }
+import ../helpers/sample_shows { phrase_show }
 import ./pace { Pace }
 import ./sketch
 import ./timeline { Timeline }

@@ -1,6 +1,7 @@
 import codec
 import sha256
-import ../helpers { is_same_sound, phrase_show, plain_mix, solo_show }
+import ../helpers/mix_model { is_same_sound, plain_mix }
+import ../helpers/sample_shows { phrase_show, solo_show }
 import ../rules/arrangement { Arrangement }
 import ../rules/examples { Example }
 import ../rules/show { Show }

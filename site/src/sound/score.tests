@@ -1,4 +1,4 @@
-import ../helpers { crowded_show, phrase_show, solo_show }
+import ../helpers/sample_shows { crowded_show, phrase_show, solo_show }
 import ../rules/examples { Example }
 import ../rules/sketch
 import ./band { Band }

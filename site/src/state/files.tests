@@ -1,9 +1,11 @@
 import random
 import test_tabs { BrowserTab, becomes_true, css, open_tab, wait }
-import ../helpers {
-  Change, bars_in, crowded_show, make_change, open_phrase_show, open_show, phrase_show, plain_mix,
-  saved_show, solo_show, start_from,
-}
+import ../helpers/changes { Change, make_change }
+import ../helpers/mix_model { plain_mix }
+import ../helpers/opening_tabs { open_phrase_show, open_show }
+import ../helpers/reading_back { bars_in, saved_show }
+import ../helpers/sample_shows { crowded_show, phrase_show, solo_show }
+import ../helpers/steps { start_from }
 import ../rules/arrangement { Arrangement }
 import ../rules/examples { Example }
 import ../sound/band { Band }

@@ -1,8 +1,9 @@
 import test_tabs { BrowserTab, css }
-import ../helpers {
-  Change, FakeSpeaker, crowded_show, is_same_sound, listen, make_change, open_phrase_show,
-  open_show, phrase_show, plain_mix, solo_show,
-}
+import ../helpers/changes { Change, make_change }
+import ../helpers/fake_speaker { FakeSpeaker, listen }
+import ../helpers/mix_model { is_same_sound, plain_mix }
+import ../helpers/opening_tabs { open_phrase_show, open_show }
+import ../helpers/sample_shows { crowded_show, phrase_show, solo_show }
 import ../rules/arrangement { Arrangement }
 import ../rules/show { Show }
 import ../rules/tune { Join }

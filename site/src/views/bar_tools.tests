@@ -1,5 +1,7 @@
 import test_tabs { css, open_tab }
-import ../helpers { bars_in, cues_in, open_phrase_show, saved_melody, use_bar_tool }
+import ../helpers/opening_tabs { open_phrase_show }
+import ../helpers/reading_back { bars_in, cues_in, saved_melody }
+import ../helpers/steps { use_bar_tool }
 
 with test_tabs
 

@@ -1,7 +1,8 @@
 import test_tabs { BrowserTab, css, wait }
-import ../helpers {
-  enter, open_by_touch, open_phrase_show, phrase_show, saved_breaks, saved_show, store_show,
-}
+import ../helpers/opening_tabs { open_by_touch, open_phrase_show, store_show }
+import ../helpers/reading_back { saved_breaks, saved_show }
+import ../helpers/sample_shows { phrase_show }
+import ../helpers/steps { enter }
 
 with test_tabs
 

@@ -1,5 +1,7 @@
 import test_tabs { BrowserTab, css }
-import ../helpers { FakeSpeaker, listen, open_phrase_show, saved_melody, saved_show }
+import ../helpers/fake_speaker { FakeSpeaker, listen }
+import ../helpers/opening_tabs { open_phrase_show }
+import ../helpers/reading_back { saved_melody, saved_show }
 import ../state/speaker { Speaker }
 
 with test_tabs, Speaker = FakeSpeaker {}

@@ -1,9 +1,8 @@
 import json
 import test_tabs { css, open_blank_tab, open_tab, wait }
-import ../helpers {
-  bars_in, choose_opening, cues_in, enter, music_in, open_phrase_show, opening_of, pick_gap,
-  saved_show, use_bar_tool,
-}
+import ../helpers/opening_tabs { open_phrase_show }
+import ../helpers/reading_back { bars_in, cues_in, music_in, opening_of, saved_show }
+import ../helpers/steps { choose_opening, enter, pick_gap, use_bar_tool }
 
 with test_tabs
 

@@ -1,5 +1,6 @@
 import test_tabs { css, open_tab }
-import ../helpers { bars_in, open_phrase_show }
+import ../helpers/opening_tabs { open_phrase_show }
+import ../helpers/reading_back { bars_in }
 
 with test_tabs
 

@@ -1,5 +1,7 @@
 import test_tabs { BrowserTab, css }
-import ../helpers { bars_in, crowded_show, open_show, phrase_show }
+import ../helpers/opening_tabs { open_show }
+import ../helpers/reading_back { bars_in }
+import ../helpers/sample_shows { crowded_show, phrase_show }
 import ../rules/arrangement { Arrangement }
 import ../rules/show { Show }
 import ../rules/timeline { Time }

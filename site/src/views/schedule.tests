@@ -1,5 +1,6 @@
 import test_tabs { BrowserTab, becomes_true, css, open_tab }
-import ../helpers { enter, open_phrase_show, start_from }
+import ../helpers/opening_tabs { open_phrase_show }
+import ../helpers/steps { enter, start_from }
 
 with test_tabs
 

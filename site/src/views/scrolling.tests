@@ -1,7 +1,10 @@
 // What a pointer does on a timeline that scrolls while it's down.
 import random
 import test_tabs { BrowserTab, becomes_true, css, open_tab, wait }
-import ../helpers { FakeSpeaker, enter, listen, open_by_touch, saved_breaks }
+import ../helpers/fake_speaker { FakeSpeaker, listen }
+import ../helpers/opening_tabs { open_by_touch }
+import ../helpers/reading_back { saved_breaks }
+import ../helpers/steps { enter }
 import ../state/speaker { Speaker }
 
 with test_tabs, Speaker = FakeSpeaker {}

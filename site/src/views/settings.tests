@@ -1,9 +1,9 @@
 import json
 import test_tabs { BrowserTab, css, open_blank_tab, open_tab }
-import ../helpers {
-  bars_in, enter, music_in, open_phrase_show, open_show, phrase_show, saved_show, solo_show,
-  start_from,
-}
+import ../helpers/opening_tabs { open_phrase_show, open_show }
+import ../helpers/reading_back { bars_in, music_in, saved_show }
+import ../helpers/sample_shows { phrase_show, solo_show }
+import ../helpers/steps { enter, start_from }
 import ../rules/pace { Pace }
 
 with test_tabs

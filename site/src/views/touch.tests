@@ -1,6 +1,8 @@
 import random
 import test_tabs { BrowserTab, css, role }
-import ../helpers { FakeSpeaker, listen, open_by_touch, saved_breaks }
+import ../helpers/fake_speaker { FakeSpeaker, listen }
+import ../helpers/opening_tabs { open_by_touch }
+import ../helpers/reading_back { saved_breaks }
 import ../state/speaker { Speaker }
 
 with test_tabs, Speaker = FakeSpeaker {}

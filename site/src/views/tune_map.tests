@@ -1,5 +1,7 @@
 import test_tabs { BrowserTab, css }
-import ../helpers { bars_in, open_phrase_show, open_show, phrase_show }
+import ../helpers/opening_tabs { open_phrase_show, open_show }
+import ../helpers/reading_back { bars_in }
+import ../helpers/sample_shows { phrase_show }
 import ../rules/show { Show }
 import ../rules/sketch
 

@@ -1,5 +1,6 @@
 import test_tabs { BrowserTab, css, open_blank_tab }
-import ../helpers { bars_in, open_phrase_show, saved_breaks }
+import ../helpers/opening_tabs { open_phrase_show }
+import ../helpers/reading_back { bars_in, saved_breaks }
 
 with test_tabs
 

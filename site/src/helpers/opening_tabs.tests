@@ -1,0 +1,29 @@
+// Ways to open the page, and to give it a show.
+import json
+import test_tabs { BrowserTab, open_blank_tab, open_tab }
+import ./sample_shows { phrase_show }
+import ../rules/show { Show }
+import ../rules/timeline { Time }
+
+pub fn open_show(show: Show) -> BrowserTab {
+  tab = open_tab("/")
+  store_show(tab, show)
+  tab.reload()
+  tab
+}
+
+pub fn open_phrase_show(length: Time, breaks: [(Time, Time)]) -> BrowserTab {
+  open_show(phrase_show(length, breaks))
+}
+
+// The Breakfast Programme, freshly loaded on a touch screen.
+pub fn open_by_touch(width: Int) -> BrowserTab {
+  tab = open_blank_tab()
+  tab.add_touch_screen()
+  tab.resize(width, 800)
+  tab.visit("/")
+  tab
+}
+
+// The page takes this for another tab's change.
+pub fn store_show(tab: BrowserTab, show: Show) { tab.store(:unsent, "show", json.encode(show)) }
