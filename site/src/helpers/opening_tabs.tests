@@ -17,10 +17,10 @@ pub fn open_phrase_show(length: Time, breaks: [(Time, Time)]) -> BrowserTab {
 }
 
 // The Breakfast Programme, freshly loaded on a touch screen.
-pub fn open_by_touch(width: Int) -> BrowserTab {
+pub fn open_by_touch(width: Int, height: Int = 800) -> BrowserTab {
   tab = open_blank_tab()
   tab.add_touch_screen()
-  tab.resize(width, 800)
+  tab.resize(width, height)
   tab.visit("/")
   tab
 }

@@ -1,4 +1,5 @@
 import sim { Sim }
+import ../helpers/sample_shows { phrase_show }
 import ./arrangement { Arrangement }
 import ./likeness { Percent, smoothness }
 import ./opening { Opening }
@@ -6,14 +7,6 @@ import ./pace { Leeway, Silence }
 import ./sketch
 import ./timeline { Span, Timeline }
 import ./tune { Join }
-
-// Two copies of a two-bar phrase, then a bar that's like no other, and a one-bar ending. Each bar
-// takes two seconds.
-fn phrase_twice() -> Show {
-  (call, answer) = ("C C5 - - -", "F# . . . . C5 - - -")
-  tune = sketch.tune([call, answer, call, answer, "D . D4 . D4", "Ab C6 . C6 . C6"], 5)
-  Show { tune, pace: Pace { bpm: 120 }, timeline: Timeline(600), threshold: 90 }
-}
 
 fn fit_from_top(show: Show, gap: Time) -> Version? {
   Fitter(show, 600).fit(gap, [show.tune.ending, 0])
@@ -25,20 +18,21 @@ fn bars_for(show: Show, gap: Time) -> Text? {
 }
 
 test "the tune is played as written if it fits" {
-  expect fit_from_top(phrase_twice(), 125) == Version { bars: [0, 1, 2, 3, 4, 5], tempo: 12_000 }
+  expect fit_from_top(phrase_show(600, []), 125)
+    == Version { bars: [0, 1, 2, 3, 4, 5], tempo: 12_000 }
 }
 
 test "bars are skipped for a short gap, and repeated for a long one" {
-  expect bars_for(phrase_twice(), 85) == "1456"
+  expect bars_for(phrase_show(600, []), 85) == "1456"
 
   // Several seamless repeats tie here, and the one that lets the tune run on longest is taken.
-  expect bars_for(phrase_twice(), 165) == "12323456"
+  expect bars_for(phrase_show(600, []), 165) == "12323456"
 }
 
-test "the shortest gap gets the ending alone" { expect bars_for(phrase_twice(), 25) == "6" }
+test "the shortest gap gets the ending alone" { expect bars_for(phrase_show(600, []), 25) == "6" }
 
 test "a forbidden join is replaced by another, until there are none left" {
-  var show = phrase_twice()
+  var show = phrase_show(600, [])
   show.tune.forbid(Join { from: 0, to: 3 })
   expect bars_for(show, 85) is none
   show.threshold = 70
@@ -46,14 +40,14 @@ test "a forbidden join is replaced by another, until there are none left" {
 }
 
 test "bars follow each other once they're neighbors, even if that was a forbidden join" {
-  var show = phrase_twice()
+  var show = phrase_show(600, [])
   show.tune.forbid(Join { from: 0, to: 3 })
   for _ in 0..2 { show.remove_bar(1) }
   expect bars_for(show, 85) == "1234"
 }
 
 test "a gap that can't be filled has its nearest lengths that can" {
-  fitter = Fitter(phrase_twice(), 600)
+  fitter = Fitter(phrase_show(600, []), 600)
   expect fitter.fit(105, [0, 5]) is none
 
   // Four bars take 8.33 s at the slowest, and six take 11.54 s at the fastest.
@@ -63,7 +57,7 @@ test "a gap that can't be filled has its nearest lengths that can" {
 
 test "of two lengths that take as many joins, the one that's nearer the tempo wins" {
   tune = sketch.tune(["C", "C", "C", "C", "C", "C", "C", "C", "G7 G5"], 8)
-  show = Show { ..phrase_twice(), tune, pace: Pace { bpm: 120, leeway: 10 } }
+  show = Show { ..phrase_show(600, []), tune, pace: Pace { bpm: 120, leeway: 10 } }
   version = fit_from_top(show, 265) else panic("it should fit")
   expect version.bars.size == 13 and version.tempo == 12_000 and version.splices().size == 1
 }
@@ -71,18 +65,18 @@ test "of two lengths that take as many joins, the one that's nearer the tempo wi
 test "a slightly rougher join wins over a large change of tempo" {
   // Thirteen bars would take a seamless repeat of four, but have to go 7% faster.
   tune = sketch.tune(["C", "C", "C", "C", "C", "C", "C", "C", "G7 G5"], 8)
-  show = Show { ..phrase_twice(), tune, pace: Pace { bpm: 120, leeway: 10 } }
+  show = Show { ..phrase_show(600, []), tune, pace: Pace { bpm: 120, leeway: 10 } }
   version = fit_from_top(show, 245) else panic("it should fit")
   expect version.bars.size == 12 and version.tempo == 12_000
 }
 
 test "the smoothest join is taken even when rougher ones are let in" {
-  expect bars_for(Show { ..phrase_twice(), threshold: 0 }, 85) == "1456"
+  expect bars_for(Show { ..phrase_show(600, []), threshold: 0 }, 85) == "1456"
 }
 
 test "a bar is repeated on its own when nothing else would do" {
   tune = sketch.tune(["C C5 - - -", "C C5 - - -", "F# . . . . C5 - - -"], 2)
-  var show = Show { ..phrase_twice(), tune }
+  var show = Show { ..phrase_show(600, []), tune }
   show.tune.forbid(Join { from: 1, to: 0 })
   expect bars_for(show, 85) == "1123"
 }
@@ -96,7 +90,7 @@ test "a jump may cross the whole of the longest tune, either way" {
     }
   }
 
-  fitter = Fitter(Show { ..phrase_twice(), tune, pace: Pace { bpm: 120, leeway: 0 } }, 1_300)
+  fitter = Fitter(Show { ..phrase_show(600, []), tune, pace: Pace { bpm: 120, leeway: 0 } }, 1_300)
   expect fitter.fit(45, [0, 31])?.bars == [0, 31]
   expect fitter.fit(1_265, [0, 31])?.bars == version.run(0, 30) + version.run(0, 31)
 }
@@ -176,7 +170,7 @@ test "the version that's chosen is as good as any that there is" (
 ) {
   var tune = sketch.tune(phrases.map(phrase => lines[phrase]), ending + 1)
   for (from, to) in forbidden { tune.forbid(Join { from, to }) }
-  show = Show { ..phrase_twice(), tune, threshold, pace: Pace { bpm: 120, leeway, silence } }
+  show = Show { ..phrase_show(600, []), tune, threshold, pace: Pace { bpm: 120, leeway, silence } }
   gap = 10 + Sim.below(130)
 
   least = least_penalties(show, gap)

@@ -12,15 +12,20 @@ import ../sound/band { Band }
 
 with test_tabs
 
+fn download_wav(tab: BrowserTab) -> List<u8> {
+  count = tab.downloads().size
+  tab.click("Download WAV")
+  expect becomes_true(5s, () => tab.downloads().size == count + 1)
+  tab.downloads()[count].body
+}
+
 fn is_silent(wav_file: [u8], from_ms: Int, to_ms: Int) -> Bool {
   wav_file[44 + from_ms * 64..44 + to_ms * 64].all(byte => byte == 0)
 }
 
 test "the recording has the band, then silence, then the announcer, and warns of a flagged gap" {
   tab = open_phrase_show(45, [(25, 40)])
-  tab.click("Download WAV")
-  expect becomes_true(5s, () => tab.downloads().size == 1)
-  bytes = tab.downloads()[0].body
+  bytes = download_wav(tab)
   expect bytes.size == 44 + 288_000 and bytes.starts_with("RIFF")
   expect bytes.le32(4) == 288_036 and bytes.le32(24) == 32_000 and bytes.le32(40) == 288_000
   expect not is_silent(bytes, 0, 100) and not is_silent(bytes, 1_800, 2_000)
@@ -43,17 +48,7 @@ fn is_recording_of(wav_file: [u8], show: Show) -> Bool {
 
 test "the recording has every gap and every break of a crowded show" {
   set_time_limit(120s)
-  tab = open_show(crowded_show())
-  tab.click("Download WAV")
-  expect becomes_true(5s, () => tab.downloads().size == 1)
-  expect is_recording_of(tab.downloads()[0].body, crowded_show())
-}
-
-fn download_wav(tab: BrowserTab) -> List<u8> {
-  count = tab.downloads().size
-  tab.click("Download WAV")
-  expect becomes_true(5s, () => tab.downloads().size > count)
-  tab.downloads()[count].body
+  expect is_recording_of(download_wav(open_show(crowded_show())), crowded_show())
 }
 
 // The largest sample in the 50 ms from this time, out of 32,767.
@@ -91,9 +86,7 @@ test "a join that's forbidden during a recording is in no file" {
   tab.click("Forbid 1 → 4")
   wait(5s)
   expect tab.downloads().size == 0
-  tab.click("Download WAV")
-  expect becomes_true(5s, () => tab.downloads().size == 1)
-  expect is_silent(tab.downloads()[0].body, 0, 8_500)
+  expect is_silent(download_wav(tab), 0, 8_500)
 }
 
 test "any change stops a recording, and says so" {

@@ -3,6 +3,7 @@ import ../helpers/opening_tabs { open_by_touch, open_phrase_show, store_show }
 import ../helpers/reading_back { saved_breaks, saved_show }
 import ../helpers/sample_shows { phrase_show }
 import ../helpers/steps { enter }
+import ../helpers/timeline_steps { point_at_time, slide_on, touch_on, x_of }
 
 with test_tabs
 
@@ -42,11 +43,6 @@ test "a time that's typed in and put back as it was still follows its break" {
   tab.type("Starts at", "0:12.5")
   tab.press_in("Break 1", "shift+right")
   expect tab.value("Starts at") == "0:13.5"
-}
-
-fn point_at_time(tab: BrowserTab, seconds: F64) {
-  lane = tab.bounding_box(css(".voice-lane"))
-  tab.point_at(css(".voice-lane"), lane.width * seconds / 40.0, 20.0)
 }
 
 test "a length that's half typed is kept when the lane is pressed before its break" {
@@ -96,7 +92,7 @@ test "a press anywhere on the lane makes a half-typed entry just as Enter does" 
 }
 
 fn tap_lane(tab: BrowserTab, seconds: F64) {
-  tab.finger_down("Announcer", seconds * 7.0, 20.0)
+  touch_on(tab, :lane, x_of(tab, seconds))
   tab.finger_up()
 }
 
@@ -129,19 +125,16 @@ test "a finger's tap or drag anywhere on the lane makes a half-typed entry just 
   tab.press_in("Break 1", "enter")
   enter(tab, field, text)
   wanted = saved_show(tab)
-  second = tab.bounding_box("Announcer").width / 40.0
 
   // These are in each gap and each break, and on an edge.
   for seconds in [3.0, 15.0, 16.4, 25.0, 32.0, 36.0] {
+    x = x_of(tab, seconds)
     for pixels in [0.0, 8.0, 60.0] {
       tab.click("Undo")
       tab.press_in("Break 1", "enter")
       tab.type(field, text)
-      tab.finger_down("Announcer", seconds * second, 20.0)
-      if pixels > 0.0 {
-        tab.finger_move("Announcer", seconds * second + pixels, 20.0)
-      }
-
+      touch_on(tab, :lane, x)
+      if pixels > 0.0 { slide_on(tab, :lane, x + pixels) }
       tab.finger_up()
       expect saved_show(tab) == wanted
     }
@@ -153,8 +146,8 @@ test "a swipe that starts on the lane leaves a time half typed" {
   tab = open_by_touch(390)
   tab.tap("Break 1")
   tab.type("Starts at", "1")
-  tab.finger_down("Announcer", 70.0, 20.0)
-  tab.finger_move("Announcer", 90.0, -50.0)
+  touch_on(tab, :lane, 70.0)
+  slide_on(tab, :lane, 90.0, up: 70.0)
   tab.finger_up()
   expect tab.is_disabled("Undo") and tab.is_focused("Starts at") and tab.value("Starts at") == "1"
 }

@@ -1,6 +1,6 @@
 import json
-import test_tabs { css, open_blank_tab, open_tab, wait }
-import ../helpers/opening_tabs { open_phrase_show }
+import test_tabs { css, open_tab, wait }
+import ../helpers/opening_tabs { open_by_touch, open_phrase_show }
 import ../helpers/reading_back { bars_in, cues_in, music_in, opening_of, saved_show }
 import ../helpers/steps { choose_opening, enter, pick_gap, use_bar_tool }
 
@@ -114,10 +114,7 @@ test "a choice is made and undone by keyboard, and keeps the focus" {
 }
 
 test "a cue and a choice can be set on a phone" {
-  tab = open_blank_tab()
-  tab.add_touch_screen()
-  tab.resize(360, 740)
-  tab.visit("/")
+  tab = open_by_touch(360, height: 740)
   tab.tap("Bar 3")
 
   // The test scrolls in no time, so without this its next tap would be taken for a double press.

@@ -5,6 +5,7 @@ import ../helpers/fake_speaker { FakeSpeaker, listen }
 import ../helpers/opening_tabs { open_by_touch }
 import ../helpers/reading_back { saved_breaks }
 import ../helpers/steps { enter }
+import ../helpers/timeline_steps { point_on, scrolled, slide_on, touch_on }
 import ../state/speaker { Speaker }
 
 with test_tabs, Speaker = FakeSpeaker {}
@@ -19,24 +20,15 @@ fn play_from(length: Str, tenths: Int) -> BrowserTab {
   tab
 }
 
-// How far the timeline has been scrolled.
-fn scrolled(tab: BrowserTab) -> F64 {
-  tab.bounding_box(css("#schedule")).x + 3.0 - tab.bounding_box(css(".lanes")).x
-}
-
-// These are pixels from the timeline's start as it would be if it weren't scrolled, so the same
-// ones always give the same place in the window.
-fn point_at_lane(tab: BrowserTab, x: F64) { tab.point_at(css("#schedule"), x + 3.0, 125.0) }
-
 test "a click on a break only picks it if the timeline scrolls just then, and a drag goes its length" {
   set_time_limit(120s)
   (pixels, start) = each((1.0, 710), (21.0, 740))
   tab = play_from("5:00", 149)
-  point_at_lane(tab, 521.0)
+  point_on(tab, :lane, 521.0)
   tab.pointer_down()
   listen(500ms)
   expect becomes_true(5s, () => scrolled(tab) == 35.0)
-  point_at_lane(tab, 521.0 + pixels)
+  point_on(tab, :lane, 521.0 + pixels)
   tab.pointer_up()
   listen(500ms)
   expect saved_breaks(tab) == [(180, 240), (start, start + 70), (1_040, 1_105)]
@@ -52,12 +44,12 @@ fn breaks_after(tab: BrowserTab, x: F64, pixels: F64, scroll: Scroll) -> List<(I
   if not tab.is_visible("Pause the show") { tab.click("Play the show") }
   expect becomes_true(5s, () => scrolled(tab) == 0.0)
   before = saved_breaks(tab)
-  point_at_lane(tab, x)
+  point_on(tab, :lane, x)
   tab.pointer_down()
   if scroll == :playback { listen(500ms) }
   if scroll == :wheel { tab.scroll_by(css("#schedule"), 90.0, 0.0) }
   expect becomes_true(5s, () => (scrolled(tab) >= 35.0) == (scroll != :still))
-  point_at_lane(tab, x + pixels)
+  point_on(tab, :lane, x + pixels)
   tab.pointer_up()
   listen(50ms)
   after = saved_breaks(tab)
@@ -83,8 +75,6 @@ test "a press on the lane does the same, whatever scrolls the timeline while it'
   }
 }
 
-fn point_at_ruler(tab: BrowserTab, x: F64) { tab.point_at(css("#schedule"), x + 3.0, 12.0) }
-
 // The clock, in tenths of a second.
 fn clock(tab: BrowserTab) -> Int {
   (minutes, seconds) = tab.texts(css(".clock b"))[0].replace(".", "").cut(':')
@@ -98,11 +88,11 @@ fn is_playhead_in_view(tab: BrowserTab) -> Bool {
 test "a playhead that's dragged while the show plays goes on from there, and is followed again" {
   set_time_limit(120s)
   tab = play_from("15:00", 0)
-  point_at_ruler(tab, 700.0)
+  point_on(tab, :ruler, 700.0)
   tab.pointer_down()
   for step in 1..=21 {
     wait(25ms)
-    point_at_ruler(tab, 700.0 + F64(step))
+    point_on(tab, :ruler, 700.0 + F64(step))
   }
 
   tab.pointer_up()
@@ -117,10 +107,10 @@ test "a playhead that a finger drags while the show plays goes on from there" {
   set_time_limit(120s)
   tab = open_by_touch(390)
   tab.tap("Play the show")
-  tab.finger_down(css("#schedule"), 213.0, 12.0)
-  for x in [231.0, 240.0, 248.0] {
+  touch_on(tab, :ruler, 210.0)
+  for x in [228.0, 237.0, 245.0] {
     wait(25ms)
-    tab.finger_move(css("#schedule"), x, 12.0)
+    slide_on(tab, :ruler, x)
   }
 
   tab.finger_up()
@@ -135,7 +125,7 @@ test "the playhead goes just as far as the pointer, wherever it's taken and howe
   var dice = random.new(1)
   for _ in 0..6 {
     (x, pixels) = (F64(dice.between(200, 900)), dice.between(-20, 20) * 7)
-    point_at_ruler(tab, x)
+    point_on(tab, :ruler, x)
     tab.type("Playhead", "{dice.between(500, 7_000)}")
     tab.pointer_down()
     pressed = clock(tab)
@@ -143,7 +133,7 @@ test "the playhead goes just as far as the pointer, wherever it's taken and howe
 
     // Until the pointer moves, the show plays on from the press.
     wanted = if pixels == 0 { clock(tab) } else { pressed + pixels * 10 / 7 }
-    for step in 1..=7 { point_at_ruler(tab, x + F64(pixels * step / 7)) }
+    for step in 1..=7 { point_on(tab, :ruler, x + F64(pixels * step / 7)) }
     tab.pointer_up()
     expect (clock(tab) - wanted).abs() <= 1 and tab.is_visible("Pause the show")
     expect becomes_true(5s, () => is_playhead_in_view(tab))

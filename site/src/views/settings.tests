@@ -1,6 +1,6 @@
 import json
-import test_tabs { BrowserTab, css, open_blank_tab, open_tab }
-import ../helpers/opening_tabs { open_phrase_show, open_show }
+import test_tabs { BrowserTab, css, open_tab }
+import ../helpers/opening_tabs { open_by_touch, open_phrase_show, open_show }
 import ../helpers/reading_back { bars_in, music_in, saved_show }
 import ../helpers/sample_shows { phrase_show, solo_show }
 import ../helpers/steps { enter, start_from }
@@ -141,10 +141,7 @@ test "Ring out is set in tenths and undone by keyboard" {
 }
 
 test "Ring out can be set on a phone" {
-  tab = open_blank_tab()
-  tab.add_touch_screen()
-  tab.resize(360, 740)
-  tab.visit("/")
+  tab = open_by_touch(360, height: 740)
   tab.tap("Ring out")
   expect ring_out(tab) == "1.0 s" and not tab.overflows_horizontally(css("html"))
 }

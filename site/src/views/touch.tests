@@ -3,6 +3,7 @@ import test_tabs { BrowserTab, css, role }
 import ../helpers/fake_speaker { FakeSpeaker, listen }
 import ../helpers/opening_tabs { open_by_touch }
 import ../helpers/reading_back { saved_breaks }
+import ../helpers/timeline_steps { slide_on, touch_on }
 import ../state/speaker { Speaker }
 
 with test_tabs, Speaker = FakeSpeaker {}
@@ -113,8 +114,8 @@ test "a finger drags a break by a little or a lot" {
 
   // A second is seven pixels.
   for (from, to, start) in [(147.0, 154.0, 190), (154.0, 84.0, 90)] {
-    tab.finger_down("Announcer", from, 12.0)
-    tab.finger_move("Announcer", to, 12.0)
+    touch_on(tab, :lane, from)
+    slide_on(tab, :lane, to)
     tab.finger_up()
     expect saved_breaks(tab)[0] == (start, start + 60)
   }

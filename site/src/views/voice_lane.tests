@@ -1,16 +1,12 @@
-import test_tabs { BrowserTab, css, open_blank_tab }
+import test_tabs { BrowserTab, css }
 import ../helpers/opening_tabs { open_phrase_show }
 import ../helpers/reading_back { bars_in, saved_breaks }
+import ../helpers/timeline_steps { point_at_time }
 
 with test_tabs
 
 // The show lasts 30 seconds, and has a break from 12.5 to 17.5.
 fn open() -> BrowserTab { open_phrase_show(300, [(125, 175)]) }
-
-fn point_at_time(tab: BrowserTab, seconds: F64) {
-  lane = tab.bounding_box(css(".voice-lane"))
-  tab.point_at(css(".voice-lane"), lane.width * seconds / 30.0, 20.0)
-}
 
 fn drag_from(tab: BrowserTab, from: F64, to: F64) {
   point_at_time(tab, from)
