@@ -4,6 +4,7 @@ import ../rules/pace { Pace }
 import ../rules/show { RingOut, Show }
 import ../rules/sketch
 import ../rules/timeline { Span, Time, Timeline }
+import ../rules/tune { BarIndex, Tune }
 
 // A show that's easy to work out by hand. Its bars take two seconds each, bars 3 and 4 are copies
 // of bars 1 and 2, and bar 6 is the ending. Its only joins are 1 → 4, 2 → 1 and 3 → 2.
@@ -26,4 +27,13 @@ pub fn solo_show(ring_out: RingOut) -> Show {
   var show = Example.breakfast.show()
   (show.timeline, show.pace.silence, show.ring_out) = (Timeline(420), 30, ring_out)
   show
+}
+
+const lines = ["C C5 - E5 -", "C C5 - D5 -", "Am C5 - E5 -", "F# . . . . C5 - - -"]
+
+pub type Phrase = Int where 0 <= it < 4
+
+// A tune for a test to draw. Three of its four kinds of bar are more or less alike.
+pub fn drawn_tune(phrases: [Phrase], ending: BarIndex) -> Tune {
+  sketch.tune(phrases.map(phrase => lines[phrase]), ending)
 }

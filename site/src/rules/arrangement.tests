@@ -1,5 +1,8 @@
-import ../helpers/sample_shows { phrase_show }
-import ./pace { Pace }
+import sim { Sim }
+import ../helpers/fit_model { least_penalties, penalty }
+import ../helpers/sample_shows { Phrase, drawn_tune, phrase_show }
+import ./likeness { Percent }
+import ./pace { Leeway, Pace, Silence }
 import ./sketch
 import ./timeline { Timeline }
 import ./tune { BarIndex, Join }
@@ -147,4 +150,62 @@ test "the remedies are the nearest lengths that fit" (
   shorter = fitting.last_where(other => other < show.timeline.length)
   longer = fitting.first_where(other => other > show.timeline.length)
   expect Arrangement(show).remedies(0) == [shorter, longer].filter_map(other => other)
+}
+
+// Of these bars, the earliest whose version is as good as any other's.
+fn best_of(least: [Int?], bars: [Int]) -> Int? {
+  lowest = try bars.filter_map(bar => least[bar]).min()
+  bars.filter(bar => least[bar] == lowest).min()
+}
+
+// Where a gap opens, as README.md says under "Where a version opens".
+fn plain_opening(show: Show, opening: Opening, previous: Int?, least: [Int?]) -> Int? {
+  ending = Int(show.tune.ending)
+  cues = [0] + show.tune.marks.map(mark => Int(mark)).filter(mark => mark < ending)
+  if opening is :at(bar) {
+    return if bar <= ending { best_of(least, [bar]) } else { none }
+  }
+
+  if opening == :somewhere_new and previous is some(used) {
+    if best_of(least, (cues + [ending]).filter(bar => bar != used)) is some(bar) { return bar }
+    return if cues.has(used) or used == ending { best_of(least, [used]) } else { none }
+  }
+
+  match best_of(least, [0, ending]) {
+    some(bar) => if least[bar] == least[ending] { ending } else { bar }
+    none => best_of(least, cues)
+  }
+}
+
+test "each gap opens where a plain reading of its choice says" (
+  phrases: [Phrase; 5],
+  threshold: Percent,
+  leeway: Leeway,
+  silence: Silence,
+) {
+  var tune = drawn_tune(phrases, 1 + Sim.below(4))
+  for _ in 0..3 { tune.toggle_mark(Sim.below(5)) }
+  var timeline = Timeline(900), start = 0
+  for gap in 0..6 {
+    end = start + Sim.below(125)
+    _ = timeline.lay(gap, Span { start: end, end: end + 10 })
+    choices: List<Opening> = [:top, :somewhere_new, :somewhere_new, :at(Sim.below(5))]
+    timeline.set_opening(gap, choices[Sim.below(4)])
+    start = end + 10
+  }
+
+  timeline.set_length(start)
+  show = Show { tune, timeline, threshold, pace: Pace { bpm: 120, leeway, silence } }
+  var previous: Int? = none
+  arranged = Arrangement(show)
+  for gap, found in arranged.versions {
+    least = least_penalties(show, timeline.gap(gap).length())
+    wanted = plain_opening(show, timeline.opening(gap), previous, least)
+    expect found.map(version => Int(version.bars[0])) == wanted
+    expect arranged.best_from_any_bar(gap).map(version => Int(version.bars[0]))
+      == best_of(least, List.filled_by(least.size, bar => bar))
+    bar = wanted else continue
+    expect found.map(version => penalty(show, version)) == least[bar]
+    previous = bar
+  }
 }
