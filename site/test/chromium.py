@@ -1,30 +1,12 @@
-"""Serves the built page and drives Chromium, for the scripts in this folder."""
-import contextlib
+"""Drives Chromium by the DevTools protocol, which it reads from descriptor 3 and writes to 4."""
 import fcntl
-import functools
-import http.server
 import json
 import os
+import pathlib
 import shutil
 import subprocess
 import sys
-import threading
-
-
-class QuietHandler(http.server.SimpleHTTPRequestHandler):
-    def log_message(self, *_):
-        pass
-
-    def handle(self):
-        with contextlib.suppress(ConnectionError):  # A tab may be closed while it's loading.
-            super().handle()
-
-
-def serve_site():
-    handler = functools.partial(QuietHandler, directory=os.environ["SITE"])
-    server = http.server.ThreadingHTTPServer(("127.0.0.1", 0), handler)
-    threading.Thread(target=server.serve_forever, daemon=True).start()
-    return f"http://127.0.0.1:{server.server_port}/"
+import time
 
 
 def chromium_path():
@@ -36,9 +18,19 @@ def chromium_path():
 
 
 class Chromium:
-    """Speaks the DevTools protocol, which Chromium reads from descriptor 3 and writes to 4."""
+    """A browser that keeps its profile in `folder`."""
 
-    def __init__(self, profile, slows_hidden_tabs=False):
+    def __init__(self, folder, slows_hidden_tabs):
+        self.folder, self.last_id = pathlib.Path(folder), 0
+        self.flags = ["--headless", "--remote-debugging-pipe", f"--user-data-dir={folder}/profile"]
+        self.flags.append("--disable-background-networking")
+        if not slows_hidden_tabs:
+            self.flags.append("--disable-background-timer-throttling")
+        if os.geteuid() == 0:
+            self.flags.append("--no-sandbox")  # Chromium won't start as root without this.
+        self.start()
+
+    def start(self):
         theirs_in, ours_out = os.pipe()
         ours_in, theirs_out = os.pipe()
 
@@ -47,14 +39,8 @@ class Chromium:
             os.dup2(spares[0], 3)
             os.dup2(spares[1], 4)
 
-        flags = ["--headless", "--remote-debugging-pipe", f"--user-data-dir={profile}"]
-        flags.append("--disable-background-networking")
-        if not slows_hidden_tabs:
-            flags.append("--disable-background-timer-throttling")
-        if os.geteuid() == 0:
-            flags.append("--no-sandbox")  # Chromium won't start as root without this.
         self.process = subprocess.Popen(
-            [chromium_path(), *flags],
+            [chromium_path(), *self.flags],
             preexec_fn=move_pipes,
             close_fds=False,
             stderr=subprocess.DEVNULL,
@@ -62,7 +48,6 @@ class Chromium:
         os.close(theirs_in)
         os.close(theirs_out)
         self.commands, self.replies = open(ours_out, "wb", buffering=0), open(ours_in, "rb")
-        self.last_id = 0
 
     def close(self):
         self.commands.close()  # Chromium quits when its pipe is closed.
@@ -79,11 +64,11 @@ class Chromium:
             text += byte
         return json.loads(text)
 
-    def call(self, method, tab=None, **params):
+    def call(self, method, session=None, **params):
         self.last_id += 1
         command = {"id": self.last_id, "method": method, "params": params}
-        if tab:
-            command["sessionId"] = tab
+        if session:
+            command["sessionId"] = session
         self.commands.write(json.dumps(command).encode() + b"\0")
         while (reply := self.receive()).get("id") != self.last_id:
             pass
@@ -91,9 +76,35 @@ class Chromium:
             sys.exit(f"{method}: {reply['error']}")
         return reply["result"]
 
-    def open_page(self, address):
-        target = self.call("Target.createTarget", url=address)
-        return self.call("Target.attachToTarget", flatten=True, **target)["sessionId"]
 
-    def evaluate(self, tab, expression):
-        return self.call("Runtime.evaluate", tab, expression=expression)["result"].get("value")
+class Thrown(Exception):
+    """What an expression threw in a tab."""
+
+
+class Tab:
+    """A new tab, which is blank and in front."""
+
+    def __init__(self, browser):
+        self.browser = browser
+        target = browser.call("Target.createTarget", url="about:blank")
+        self.session = browser.call("Target.attachToTarget", flatten=True, **target)["sessionId"]
+
+    def call(self, method, **params):
+        return self.browser.call(method, self.session, **params)
+
+    def evaluate(self, expression, **params):
+        params.update(expression=expression, awaitPromise=True, returnByValue=True)
+        answer = self.call("Runtime.evaluate", **params)
+        if "exceptionDetails" in answer:
+            raise Thrown(answer["result"].get("description") or answer["exceptionDetails"]["text"])
+        return answer["result"].get("value")
+
+    def stroke(self, x, heights):
+        """A finger lands at the first height, goes through the rest, and is lifted. Each step is
+        said to take 10 ms, so the finger's speed doesn't depend on the machine's."""
+        kinds = ["touchStart"] + ["touchMove"] * (len(heights) - 1) + ["touchEnd"]
+        points = [[{"x": x, "y": y, "radiusX": 12, "radiusY": 12}] for y in heights] + [[]]
+        start = time.time()
+        for step, (kind, touches) in enumerate(zip(kinds, points)):
+            event = {"type": kind, "touchPoints": touches, "timestamp": start + step / 100}
+            self.call("Input.dispatchTouchEvent", **event)

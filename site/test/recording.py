@@ -1,19 +1,13 @@
 #!/usr/bin/env python3
 """Records the longest show in front, and then in a hidden tab. A page test's hidden tab keeps its
 timers, which Chromium slows to one a second or fewer."""
-import contextlib
 import hashlib
-import pathlib
-import signal
 import sys
-import tempfile
 import time
 
 sys.dont_write_bytecode = True
-from chromium import Chromium, serve_site
-
-TIME_LIMIT_SECONDS = 400
-PATIENCE_SECONDS = 120
+from chromium import Tab
+from harness import PATIENCE_SECONDS, expect, open_page, run_checks, wait_until
 
 # The Breakfast Programme, with Show length at 15:00.
 LONGEST_DIGEST = "94b221660c79e6c9b89c0990faf5fbefee6ee90df30c8622dbb89e6dd0bad105"
@@ -24,105 +18,84 @@ def labeled(words):
         .find((element) => element.textContent.startsWith("{words}"))"""
 
 
-def wait_until(what, is_so, seconds=PATIENCE_SECONDS):
-    deadline = time.monotonic() + seconds
-    while not is_so():
-        if time.monotonic() > deadline:
-            sys.exit(f"failed: waited {seconds:.0f} s for {what}")
-        time.sleep(0.1)
-
-
 class Studio:
     """A tab that has the page in it, and is in front at first."""
 
-    def __init__(self, browser, address, downloads):
-        self.browser, self.file = browser, downloads / "radio-show.wav"
-        self.tab = browser.open_page(address)
-        wait_until("the page", lambda: self.evaluate("document.readyState") == "complete")
-        wait_until("its controls", lambda: self.shows("Download WAV"))
-
-    def evaluate(self, expression):
-        return self.browser.evaluate(self.tab, expression)
+    def __init__(self, browser):
+        folder = browser.folder
+        browser.call("Browser.setDownloadBehavior", behavior="allow", downloadPath=str(folder))
+        self.tab, self.file = open_page(browser), folder / "radio-show.wav"
 
     def shows(self, words):
-        return self.evaluate(f"""document.body.textContent.includes("{words}")""")
+        return self.tab.evaluate(f"""document.body.textContent.includes("{words}")""")
+
+    def is_hidden(self):
+        return self.tab.evaluate("document.hidden")
 
     def set_length(self, length):
-        self.evaluate(f"{labeled('Show length')}.control.select()")
-        self.browser.call("Input.insertText", self.tab, text=length)
-        self.evaluate("document.activeElement.blur()")
+        self.tab.evaluate(f"{labeled('Show length')}.control.select()")
+        self.tab.call("Input.insertText", text=length)
+        self.tab.evaluate("document.activeElement.blur()")
         wait_until("the new length", lambda: self.shows(f"/ {length}.0"))
 
     def start_recording(self):
-        press = f"{labeled('Download WAV')}.click()"
-        self.browser.call("Runtime.evaluate", self.tab, expression=press, userGesture=True)
+        self.tab.evaluate(f"{labeled('Download WAV')}.click()", userGesture=True)
 
     def hide(self):
-        self.browser.open_page("about:blank")
-        wait_until("the tab to be hidden", lambda: self.evaluate("document.hidden"))
+        Tab(self.tab.browser)
+        wait_until("the tab to be hidden", self.is_hidden)
 
     def go_offline(self):
-        self.browser.call("Network.enable", self.tab)
-        self.browser.call("Network.setCacheDisabled", self.tab, cacheDisabled=True)
+        self.tab.call("Network.enable")
+        self.tab.call("Network.setCacheDisabled", cacheDisabled=True)
         speeds = {"latency": 0, "downloadThroughput": -1, "uploadThroughput": -1}
-        self.browser.call("Network.emulateNetworkConditions", self.tab, offline=True, **speeds)
+        self.tab.call("Network.emulateNetworkConditions", offline=True, **speeds)
 
-    def take_file(self, seconds=PATIENCE_SECONDS):
+    def expect_longest_file(self, seconds=PATIENCE_SECONDS):
         wait_until("the file", self.file.exists, seconds)
         digest = hashlib.sha256(self.file.read_bytes()).hexdigest()
         self.file.unlink()
-        return digest
+        expect(digest == LONGEST_DIGEST, "the longest show's file isn't as it always was")
 
 
-def expect(is_true, title):
-    if not is_true:
-        sys.exit(f"failed: {title}")
-    print(f"passed: {title}", flush=True)
-
-
-def check_hidden_recording(studio):
+def open_longest_show(browser):
+    studio = Studio(browser)
     studio.set_length("15:00")
+    return studio
+
+
+def check_hidden_recording(browser):
+    studio = open_longest_show(browser)
     started = time.monotonic()
     studio.start_recording()
-    expect(studio.take_file() == LONGEST_DIGEST, "the longest show's file is as it always was")
+    studio.expect_longest_file()
     seconds_in_front = time.monotonic() - started
 
     studio.start_recording()
     studio.hide()
-    expect(
-        studio.take_file(2 * seconds_in_front) == LONGEST_DIGEST
-        and studio.evaluate("document.hidden"),
-        "a hidden tab makes the same file, in at most twice the time",
-    )
+    studio.expect_longest_file(2 * seconds_in_front)
+    expect(studio.is_hidden(), "the tab didn't stay hidden")
 
 
-def check_change_while_hidden(studio, open_studio):
+def check_change_while_hidden(browser):
+    studio = open_longest_show(browser)
     studio.start_recording()
-    open_studio().set_length("2:00")
+    Studio(browser).set_length("2:00")
     wait_until("it to stop", lambda: studio.shows("its recording was stopped"))
-    expect(
-        studio.evaluate("document.hidden") and not studio.file.exists(),
-        "another tab's change stops a hidden tab's recording",
-    )
+    expect(studio.is_hidden(), "the tab didn't stay hidden")
+    expect(not studio.file.exists(), "it made a file")
 
 
-def check_offline_recording(studio):
-    studio.set_length("15:00")
+def check_offline_recording(browser):
+    studio = open_longest_show(browser)
     studio.go_offline()
     studio.start_recording()
-    expect(studio.take_file() == LONGEST_DIGEST, "a page that has gone offline makes the same file")
+    studio.expect_longest_file()
 
 
-signal.signal(signal.SIGALRM, lambda *_: sys.exit("The checks took too long."))
-signal.alarm(TIME_LIMIT_SECONDS)
-site = serve_site()
-with tempfile.TemporaryDirectory(ignore_cleanup_errors=True) as folder:
-    with contextlib.closing(Chromium(f"{folder}/profile", slows_hidden_tabs=True)) as chromium:
-        chromium.call("Browser.setDownloadBehavior", behavior="allow", downloadPath=folder)
-
-        def open_studio():
-            return Studio(chromium, site, pathlib.Path(folder))
-
-        check_hidden_recording(open_studio())
-        check_change_while_hidden(open_studio(), open_studio)
-        check_offline_recording(open_studio())
+checks = [
+    ("a hidden tab makes the same file, in at most twice the time", check_hidden_recording),
+    ("another tab's change stops a hidden tab's recording", check_change_while_hidden),
+    ("a page that has gone offline makes the same file", check_offline_recording),
+]
+run_checks(checks, seconds=400, slows_hidden_tabs=True)

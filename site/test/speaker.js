@@ -30,6 +30,9 @@
     threshold: 90,
     band: "swing",
   };
+
+  // This is where an earlier release kept its show. The page now keeps its own in IndexedDB, but
+  // takes this one over while it has none, and only this can be written before the page starts.
   localStorage.setItem("show", JSON.stringify(show));
 
   let context = null;
@@ -109,7 +112,6 @@
     );
 
   async function click(label) {
-    await waitFor("the page's script", () => document.readyState === "complete");
     (await control(label)).click();
     await giveThePageATurn();
   }
