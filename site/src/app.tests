@@ -28,6 +28,16 @@ test "opening an example can be undone and redone, and outlasts a reload" {
   expect bars_in(tab, 1) == "1 2 3 4 5 6 7 8"
 }
 
+test "each press of an arrow is a step of its own, and Undo takes back the last 200" {
+  set_time_limit(120s)
+  tab = open_tab("/")
+  tab.focus("Break 1")
+  for _ in 0..201 { tab.press("right") }
+  expect tab.value("Starts at") == "0:38.1"
+  for _ in 0..200 { tab.click("Undo") }
+  expect tab.is_disabled("Undo") and tab.value("Starts at") == "0:18.1"
+}
+
 test "another tab's change is shown, and can't be undone from here" {
   tab = open_tab("/")
   start_from(tab, "News on the Hour")

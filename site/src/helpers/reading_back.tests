@@ -37,3 +37,11 @@ pub fn saved_breaks(tab: BrowserTab) -> List<(Int, Int)> {
 pub fn saved_melody(tab: BrowserTab, bar: Int) -> Text {
   notation.write_melody(saved_show(tab).tune.bars[bar - 1])
 }
+
+// The clock, in tenths of a second.
+pub fn clock(tab: BrowserTab) -> Int {
+  (minutes, seconds) = tab.texts(css(".clock b"))[0].replace(".", "").cut(':')
+  (minutes.to_int() else panic("no minutes")) * 600 + (seconds?.to_int() else panic("no seconds"))
+}
+
+pub fn caption(tab: BrowserTab) -> Text { tab.texts(css(".caption"))[0] }

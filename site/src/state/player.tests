@@ -1,10 +1,13 @@
-import test_tabs { BrowserTab, css }
+import test_tabs { BrowserTab, css, open_tab }
 import ../helpers/changes { Change, make_change }
 import ../helpers/fake_speaker { FakeSpeaker, listen }
 import ../helpers/mix_model { is_same_sound, plain_mix }
 import ../helpers/opening_tabs { open_phrase_show, open_show }
+import ../helpers/reading_back { caption, clock }
 import ../helpers/sample_shows { crowded_show, phrase_show, solo_show }
+import ../helpers/steps { start_from }
 import ../rules/arrangement { Arrangement }
+import ../rules/examples { Example }
 import ../rules/show { Show }
 import ../rules/tune { Join }
 import ../rules/version { Version }
@@ -15,8 +18,6 @@ with test_tabs, Speaker = FakeSpeaker {}
 fn open() -> BrowserTab { open_phrase_show(125, [(85, 100)]) }
 
 fn queued() -> List<F32> { Speaker.queue.calls.flat_map(call => call.args.samples) }
-
-fn caption(tab: BrowserTab) -> Text { tab.texts(css(".caption"))[0] }
 
 test "the page follows the show as it plays, and stops at its end" {
   set_time_limit(120s)
@@ -159,6 +160,34 @@ test "a gap or a break is played from its start" {
   tab.press_in("Break 1", "enter")
   tab.click("Play from here")
   expect tab.texts(css(".clock b")) == ["0:08.5"]
+}
+
+test "while a break is played, the lamp is lit and the caption has its script" {
+  tab = open_tab("/")
+  tab.press_in("Break 1", "enter")
+  expect tab.count(css(".lamp.lit")) == 0
+  tab.click("Play from here")
+  expect tab.count(css(".lamp.lit")) == 1
+  expect caption(tab)
+    == "“Good morning, Maple Street! You're listening to Radio Shed, live from the garden.”"
+}
+
+test "starting from the example that's open goes back to its start, and changes nothing" {
+  tab = open_tab("/")
+  tab.press_in("Break 2", "enter")
+  tab.click("Play from here")
+  expect tab.is_visible("Pause the show") and clock(tab) == 710
+  start_from(tab, "The Breakfast Programme")
+  listen(500ms)
+  expect tab.is_visible("Play the show") and clock(tab) == 0
+  expect tab.texts(css(".gap-panel h2")) == ["Gap 1"]
+  expect tab.count(css(".toast")) == 0 and tab.is_disabled("Undo")
+  tab.click("Start from…")
+  expect tab.count(css("[role=menuitem]")) == Example.all.size
+
+  // Any other show does get a message.
+  tab.click("News on the Hour")
+  expect tab.has_text(css(".toast"), "Opened “News on the Hour”.")
 }
 
 test "the band that's chosen is the one that plays" {

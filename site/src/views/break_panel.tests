@@ -1,4 +1,4 @@
-import test_tabs { BrowserTab, css, wait }
+import test_tabs { BrowserTab, css, open_tab, wait }
 import ../helpers/opening_tabs { open_by_touch, open_phrase_show, store_show }
 import ../helpers/reading_back { saved_breaks, saved_show }
 import ../helpers/sample_shows { phrase_show }
@@ -190,6 +190,17 @@ test "the script shows on the timeline, and is undone in one step" {
   expect tab.texts(css(".talk .script"))[0] == "Hello there"
   tab.click("Undo")
   expect saved_show(tab).timeline.breaks[0].words == ""
+}
+
+test "a script keeps the first 2,000 characters that are pasted over it" {
+  tab = open_tab("/")
+  tab.press_in("Break 1", "enter")
+  script = List.filled_by(500, i => "{i.zero_pad(4)} ").join("")
+  tab.press_in("What the announcer says", "ctrl+a")
+  tab.paste("What the announcer says", script)
+  tab.reload()
+  tab.press_in("Break 1", "enter")
+  expect script.size == 2_500 and tab.value("What the announcer says") == script[..2_000]
 }
 
 test "a script stays with its own break as that's moved, and as another is deleted" {

@@ -3,7 +3,7 @@ import random
 import test_tabs { BrowserTab, becomes_true, css, open_tab, wait }
 import ../helpers/fake_speaker { FakeSpeaker, listen }
 import ../helpers/opening_tabs { open_by_touch }
-import ../helpers/reading_back { saved_breaks }
+import ../helpers/reading_back { clock, saved_breaks }
 import ../helpers/steps { enter }
 import ../helpers/timeline_steps { point_on, scrolled, slide_on, touch_on }
 import ../state/speaker { Speaker }
@@ -73,12 +73,6 @@ test "a press on the lane does the same, whatever scrolls the timeline while it'
       expect breaks_after(tab, x, pixels, :wheel) == wanted
     }
   }
-}
-
-// The clock, in tenths of a second.
-fn clock(tab: BrowserTab) -> Int {
-  (minutes, seconds) = tab.texts(css(".clock b"))[0].replace(".", "").cut(':')
-  (minutes.to_int() else panic("no minutes")) * 600 + (seconds?.to_int() else panic("no seconds"))
 }
 
 fn is_playhead_in_view(tab: BrowserTab) -> Bool {

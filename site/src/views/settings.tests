@@ -3,7 +3,7 @@ import test_tabs { BrowserTab, css, open_tab }
 import ../helpers/opening_tabs { open_by_touch, open_phrase_show, open_show }
 import ../helpers/reading_back { bars_in, music_in, saved_show }
 import ../helpers/sample_shows { phrase_show, solo_show }
-import ../helpers/steps { enter, start_from }
+import ../helpers/steps { enter, pick_gap, start_from }
 import ../rules/pace { Pace }
 
 with test_tabs
@@ -25,6 +25,21 @@ test "each slider says what it's set to" {
   tab = open_phrase_show(140, [])
   expect tab.texts(css(".reading"))
     == ["120 bpm", "±4%, 115.20 to 124.80 bpm", "1.0 s before talk", "Off", "90% smooth"]
+}
+
+test "with no leeway, a gap is played as written or else flagged" {
+  tab = open_tab("/")
+  tab.type("Tempo leeway", "0")
+  expect tab.texts(css(".reading"))[1] == "±0%, 126 bpm"
+  for (gap, bars) in [(1, "1–5, 18–21"), (4, "20–21")] {
+    expect music_in(tab, gap) == "{bars} at 126 bpm" and tab.is_visible("126 bpm, as written")
+  }
+
+  for gap in [2, 3] {
+    pick_gap(tab, gap)
+    expect tab.is_visible("Gap {gap}, doesn't fit")
+    expect tab.texts(css(".remedies button")) == ["Make it 0.3 s shorter", "Make it 0.9 s longer"]
+  }
 }
 
 test "a rougher join is used once it's let in" {

@@ -2,8 +2,8 @@ import random
 import test_tabs { BrowserTab, css, role }
 import ../helpers/fake_speaker { FakeSpeaker, listen }
 import ../helpers/opening_tabs { open_by_touch }
-import ../helpers/reading_back { saved_breaks }
-import ../helpers/timeline_steps { slide_on, touch_on }
+import ../helpers/reading_back { clock, saved_breaks }
+import ../helpers/timeline_steps { slide_on, touch_on, x_of }
 import ../state/speaker { Speaker }
 
 with test_tabs, Speaker = FakeSpeaker {}
@@ -37,6 +37,44 @@ test "a sideways drag sets Ring out, and one Undo turns it off" {
   expect readings(tab)[3] == "2.0 s" and tab.value("Ring out") == "20"
   tab.tap("Undo")
   expect readings(tab)[3] == "Off" and tab.value("Ring out") == "0" and tab.is_disabled("Undo")
+}
+
+test "a slider waits for a finger to go sideways, and then follows it anywhere in one step" {
+  set_time_limit(120s)
+  tab = open_by_touch(390)
+  width = tab.bounding_box("Ring out").width
+  tab.finger_down("Ring out", width / 2.0, 12.0)
+  expect readings(tab)[3] == "Off"
+  tab.finger_move("Ring out", width / 2.0 + 20.0, 12.0)
+  expect readings(tab)[3] == "1.1 s"
+  tab.finger_move("Ring out", width + 10.0, 12.0)
+  tab.finger_move("Ring out", width + 10.0, -88.0)
+  tab.finger_up()
+  expect readings(tab)[3] == "2.0 s"
+  tab.tap("Undo")
+  expect readings(tab)[3] == "Off" and tab.is_disabled("Undo")
+}
+
+test "a swipe up from the ruler moves the playhead, and one from the roll stops the playback" {
+  set_time_limit(120s)
+  tab = open_by_touch(390)
+  x = x_of(tab, 30.0)
+  touch_on(tab, :ruler, x)
+  slide_on(tab, :ruler, x, up: 200.0)
+  tab.finger_up()
+  expect (clock(tab) - 300).abs() <= 2
+
+  tab.tap("Play the show")
+  expect tab.is_visible("Pause the show")
+  roll = role(:img, "Notes of bar 1")
+
+  // This is an empty cell. The roll is 325 of its own units high, which aren't pixels.
+  tab.finger_down(roll, 91.0, 240.0)
+  tab.finger_move(roll, 91.0, 240.0 - 200.0 * 325.0 / tab.bounding_box(roll).height)
+  tab.finger_up()
+  listen(50ms)
+  expect tab.is_visible("Play the show") and tab.is_disabled("Undo")
+  expect tab.value("Melody") == "E5 - G5 E5 - C5 D5 -"
 }
 
 // A control is scrolled only as far as the window's bottom edge, so the first makes room for the

@@ -1,4 +1,4 @@
-import test_tabs { BrowserTab, css }
+import test_tabs { BrowserTab, css, open_tab }
 import ../helpers/opening_tabs { open_phrase_show }
 import ../helpers/reading_back { bars_in, saved_breaks }
 import ../helpers/timeline_steps { point_at_time }
@@ -78,6 +78,19 @@ test "the keys move and delete a break" {
   expect saved_breaks(tab) == [(116, 166)]
   tab.press_in("Break 1", "delete")
   expect tab.is_visible("Drag here to give the announcer a turn.")
+}
+
+test "Ctrl and an arrow leave a break alone, and Backspace deletes it" {
+  tab = open_tab("/")
+  tab.press_in("Break 2", "ctrl+right")
+  expect tab.is_disabled("Undo")
+  tab.press("backspace")
+  expect saved_breaks(tab) == [(180, 240), (1_040, 1_105)]
+  expect tab.is_visible("80.0 s, from 0:24.0 to 1:44.0")
+  tab.press("ctrl+z")
+  expect saved_breaks(tab) == [(180, 240), (710, 780), (1_040, 1_105)]
+  tab.press("ctrl+shift+z")
+  expect saved_breaks(tab) == [(180, 240), (1_040, 1_105)]
 }
 
 test "a new break goes in the middle of the chosen gap, until there's no room" {
