@@ -47,13 +47,21 @@ fn run(command: Command) {
   }
 }
 
+// A finger that lands to stop the page coasting is no tap, so this gives up what it began on the
+// lane or the piano roll. The whole page listens, and not just those two, since a tap that lands
+// beside every listener would be taken for such a finger, and a near miss of a control would be
+// lost.
+fn give_up_if_coasting(touch: EventHandle) {
+  if stops_scrolling(touch) { studio.cancel_gesture() }
+}
+
 view Page() {
   var listener = shortcuts.Listener()
 
   <div
     class="studio dark"
     on.keydown={if @listener.press(event, commands) is some(id) { run(id) }}
-    on.touchstart={if stops_scrolling(event.handle) { studio.cancel_gesture() }}
+    on.touchstart={give_up_if_coasting(event.handle)}
   >
     <header class="masthead">
       <hgroup>

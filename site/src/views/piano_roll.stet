@@ -6,6 +6,7 @@ import ../rules/tune { BarIndex }
 import ../state/player
 import ../state/selection
 import ../state/studio
+import ./pointer { Pointer, end_press }
 
 const step_width = 26
 const row_height = 13
@@ -14,12 +15,12 @@ const width = step_width * steps_per_bar
 
 pub view PianoRoll(index: BarIndex, bar: Bar) {
   var hovered: Note? = none
-  var pointer: Int? = none
+  var pointer: Pointer? = none
 
   fn press(event: PointerEvent) {
     if event.button != 0 or studio.gesture is not none { return }
     (step, pitch) = cell_under(event)
-    @pointer = event.id
+    @pointer = Pointer(event)
     selection.pick_bar(index)
     studio.hold(:stroke(Stroke { bar: index, pitch, from: step }))
     if bar.note_at(step)?.pitch != pitch { player.sound_note(pitch) }
@@ -28,15 +29,17 @@ pub view PianoRoll(index: BarIndex, bar: Bar) {
   fn follow(event: PointerEvent) {
     (step, pitch) = cell_under(event)
     @hovered = if event.touch { none } else { Note { first: step, last: step, pitch } }
-    if event.id == @pointer and studio.gesture is some(:stroke(stroke)) {
+    if event.id == @pointer?.id and studio.gesture is some(:stroke(stroke)) {
       studio.hold(:stroke(stroke.reaching(step)))
     }
   }
 
-  fn let_go(event: PointerEvent, is_kept: Bool) {
-    if event.id != @pointer { return }
-    @pointer = none
-    if is_kept { studio.finish_gesture() } else { studio.cancel_gesture() }
+  fn lift(event: PointerEvent) {
+    if end_press(edit @pointer, event) is not none { studio.finish_gesture() }
+  }
+
+  fn give_up(event: PointerEvent) {
+    if end_press(edit @pointer, event) is not none { studio.cancel_gesture() }
   }
 
   <svg
@@ -45,8 +48,8 @@ pub view PianoRoll(index: BarIndex, bar: Bar) {
     aria-label="Notes of bar {index + 1}"
     on.pointerdown={press(event)}
     on.pointermove={follow(event)}
-    on.pointerup={let_go(event, true)}
-    on.pointercancel={let_go(event, false)}
+    on.pointerup={lift(event)}
+    on.pointercancel={give_up(event)}
     on.pointerleave={@hovered = none}
   >
     <Grid bar={bar}/>

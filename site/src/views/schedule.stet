@@ -3,6 +3,7 @@ import browser
 import ../state/player
 import ../state/studio
 import ./music_lane { MusicLane }
+import ./pointer { Pointer, end_press }
 import ./voice_lane { VoiceLane }
 import ./words
 
@@ -11,13 +12,16 @@ const least_pixels_per_second = 7
 
 // The pointer that's down on the ruler. The timeline keeps still for it, since the playhead goes to
 // whatever time is under it.
-var scrubbing: Int? = none
+var pointer: Pointer? = none
 
-fn take_playhead(event: PointerEvent) {
+fn press(event: PointerEvent) {
   if event.button != 0 { return }
-  @scrubbing = event.id
+  @pointer = Pointer(event)
   stop_gliding()
 }
+
+// The playhead stays where it has got to, so there's nothing more to do if the press is given up.
+fn lift(event: PointerEvent) { _ = end_press(edit @pointer, event) }
 
 // The browser runs a smooth scroll a frame or two ahead of the page, so once isn't enough.
 action stop_gliding() {
@@ -26,14 +30,10 @@ action stop_gliding() {
   scroller = document.element("div#schedule")
   left = scroller.scroll_left
   for _ in 0..4 {
-    if @scrubbing is none { return }
+    if @pointer is none { return }
     scroller.scroll_to(left: left, behavior: :instant)
     _ = await Window.next_frame()
   }
-}
-
-fn let_go(event: PointerEvent) {
-  if event.id == @scrubbing { @scrubbing = none }
 }
 
 pub view Schedule() {
@@ -41,7 +41,7 @@ pub view Schedule() {
   live stretch = player.time / 50
 
   task follow_playhead {
-    run while player.is_on_air and @scrubbing is none
+    run while player.is_on_air and @pointer is none
     restart on @stretch
 
     Window.scroll("schedule", max(@stretch * 5 - 10, 0) * least_pixels_per_second, 0)
@@ -92,9 +92,9 @@ view Ruler() {
         max={@length}
         value={player.time}
         on.input={player.seek(value)}
-        on.pointerdown={take_playhead(event)}
-        on.pointerup={let_go(event)}
-        on.pointercancel={let_go(event)}
+        on.pointerdown={press(event)}
+        on.pointerup={lift(event)}
+        on.pointercancel={lift(event)}
       />
     </div>
   </div>

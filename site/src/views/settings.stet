@@ -4,7 +4,7 @@ import ../rules/pace { Bpm, Leeway, Silence }
 import ../rules/show { RingOut }
 import ../sound/band { Band }
 import ../state/studio
-import ./pointer { Pointer, is_finger, stops_scrolling }
+import ./slider { Slider }
 import ./time_field { TimeField }
 import ./words
 
@@ -68,60 +68,6 @@ pub view Settings() {
       on.slide={studio.change(it => it.threshold = value, control: "threshold")}
     />
   </section>
-}
-
-view Slider(label: Str, hint: Str, reading: Str, min: Int, max: Int, number: Int, on.slide: Int) {
-  // The browser sets a slider as soon as it's touched. That number waits here, until the finger is
-  // lifted or goes sideways.
-  var finger: Pointer? = none
-  var touched: Int? = none
-
-  fn press(event: PointerEvent) {
-    @finger = if is_finger(event) { Pointer(event) } else { none }
-    @touched = none
-  }
-
-  fn set(to: Int) {
-    if @finger is none or @finger?.intent == :drag { on.slide(to) } else { @touched = to }
-  }
-
-  fn follow(event: PointerEvent) {
-    if edit @finger is some(held) { held.follow(event) }
-    if @finger?.intent == :drag and @touched.take() is some(to) { on.slide(to) }
-  }
-
-  fn give_up() {
-    if edit @finger is some(held) { held.cancel() }
-  }
-
-  fn lift() {
-    held = @finger.take() else return
-    if held.intent == :unsure and @touched is some(to) { on.slide(to) }
-    studio.close_step()
-  }
-
-  <label class="slider">
-    <span>{label}</span>
-    <span class="reading">{reading}</span>
-    <input
-      type="range"
-      aria-label={label}
-      aria-valuetext={reading}
-      min={min}
-      max={max}
-      value={number}
-      on.input={set(value)}
-      on.change={studio.close_step()}
-      on.pointerdown={press(event)}
-      on.pointermove={follow(event)}
-      on.pointerup={lift()}
-      on.pointercancel={give_up()}
-      on.touchstart={if stops_scrolling(event.handle) { give_up() }}
-      on.touchend={lift()}
-      on.touchcancel={lift()}
-    />
-    <small>{hint}</small>
-  </label>
 }
 
 fn set_length(length: Int) {

@@ -5,7 +5,7 @@ import ../rules/timeline { Break, Time }
 import ../state/breaks
 import ../state/selection
 import ../state/studio
-import ./pointer { Pointer, leave_field }
+import ./pointer { Pointer, end_press, leave_field }
 
 // A press that moves fewer pixels than this is a click.
 const drag_pixels = 4.0
@@ -13,65 +13,60 @@ const drag_pixels = 4.0
 // The part of a break that a press has landed on, while the event bubbles up to the lane.
 var pressed_grip: Grip? = none
 
-// The pointer that's down, where on the lane it went down, and what it took hold of.
-data Press { pointer: Pointer, x: F64, grip: Grip }
+var pointer: Pointer? = none
 
-var held: Press? = none
+// What the pointer took hold of. A break that's pressed is picked even if its drag is given up.
+var held_grip: Grip? = none
 
 fn time_at(x: F64, lane_width: F64) -> Time {
   length = studio.timeline.length
   (x / lane_width * F64(length)).round().to_int_clamped(0, length)
 }
 
-fn take_hold(event: PointerEvent) {
+fn press(event: PointerEvent) {
   on_break = @pressed_grip.take()
   if event.button != 0 or studio.gesture is not none { return }
   from = time_at(event.x, event.width)
   grip = on_break else Grip.new(studio.timeline.gap_at(from) else return)
-  @held = Press { pointer: Pointer(event), x: event.x, grip }
+  (@pointer, @held_grip) = (Pointer(event), grip)
   studio.hold(:drag(Drag { grip, from }))
 }
 
 fn follow(event: PointerEvent) {
-  edit press = @held else return
-  if event.id != press.pointer.id { return }
-  was_unsure = press.pointer.intent == :unsure
-  press.pointer.follow(event)
-  if press.pointer.intent != :drag { return }
+  var held = copy @pointer else return
+  if event.id != held.id { return }
+  was_unsure = held.intent == :unsure
+  held.follow(event)
+  @pointer = held
+  if held.intent != :drag { return }
   if was_unsure { await leave_field() }
-  move_to(event)
+  drag_to(held, event)
 }
 
 // The break is picked as it's moved or let go. To pick it any sooner would take away a field that's
 // half typed before its entry was made.
-fn move_to(event: PointerEvent) {
-  press = @held else return
+fn drag_to(held: Pointer, event: PointerEvent) {
   some(:drag(drag)) = studio.gesture else return
-  shift = press.pointer.shift(event)
-  if drag.to is none and shift.abs() < drag_pixels { return }
-  studio.hold(:drag(Drag { ..drag, to: time_at(press.x + shift, event.width) }))
-  selection.pick_part(:talk(press.grip.index()))
+  if drag.to is none and held.shift(event).abs() < drag_pixels { return }
+  studio.hold(:drag(Drag { ..drag, to: time_at(held.unscrolled_x(event), event.width) }))
+  selection.pick_part(:talk(drag.grip.index()))
 }
 
-fn release(event: PointerEvent) {
-  press = @held else return
-  if event.id != press.pointer.id { return }
-  if press.pointer.intent == :scroll { return give_up(event) }
-  if press.pointer.intent == :unsure {
+fn lift(event: PointerEvent) {
+  lifted = end_press(edit @pointer, event) else return
+  grip = @held_grip.take() else panic("a press on the lane always has a grip")
+  if lifted.intent == :scroll { return studio.cancel_gesture() }
+  if lifted.intent == :unsure {
     await leave_field()
-    move_to(event)
+    drag_to(lifted, event)
   }
 
-  if studio.gesture is not none or press.grip is not :new(_) {
-    selection.pick_part(:talk(press.grip.index()))
-  }
-
+  if studio.gesture is not none or grip is not :new(_) { selection.pick_part(:talk(grip.index())) }
   studio.finish_gesture()
-  @held = none
 }
 
 fn give_up(event: PointerEvent) {
-  if event.id == @held?.pointer.id { studio.cancel_gesture() }
+  if end_press(edit @pointer, event) is not none { studio.cancel_gesture() }
 }
 
 pub view VoiceLane() {
@@ -81,9 +76,9 @@ pub view VoiceLane() {
     role="group"
     aria-label="Announcer"
     tabindex="-1"
-    on.pointerdown={take_hold(event)}
+    on.pointerdown={press(event)}
     on.pointermove={await follow(event)}
-    on.pointerup={await release(event)}
+    on.pointerup={await lift(event)}
     on.pointercancel={give_up(event)}
   >
     if studio.timeline.breaks.is_empty() {
