@@ -27,3 +27,10 @@ pub fn open_by_touch(width: Int, height: Int = 800) -> BrowserTab {
 
 // The page takes this for another tab's change.
 pub fn store_show(tab: BrowserTab, show: Show) { tab.store(:unsent, "show", json.encode(show)) }
+
+// A 40-second show with two breaks, the first of which is in the panel.
+pub fn open_first_break() -> BrowserTab {
+  tab = open_phrase_show(400, [(125, 175), (300, 320)])
+  tab.press_in("Break 1", "enter")
+  tab
+}

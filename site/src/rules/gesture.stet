@@ -46,6 +46,11 @@ pub fn Gesture.has_moved(self) -> Bool {
   }
 }
 
+// Whether the show is drawn with this gesture in it. A stroke is from the start, since its note is
+// sounded then. A drag has to move first, since a new break would renumber the others while a field
+// may still have an entry to make for one. views/half_typed.stet tells that whole story.
+pub fn Gesture.is_drawn(self) -> Bool { self is :stroke(_) or @has_moved() }
+
 pub fn Grip.index(self) -> Size {
   match self {
     :new(index) | :whole(index) | :start(index) | :end(index) => index

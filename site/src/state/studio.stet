@@ -36,8 +36,9 @@ pub live can_redo = @history.can_redo()
 
 // A slider or a text field gives its name as `control`, so that all its changes are undone at once.
 pub fn change(make_change: fn(edit Show), control: Str? = none) {
-  // A press that hasn't moved is given up. Any other gesture is kept, since the change's indexes
-  // and times are those of the show as it's drawn.
+  // A press that hasn't moved may only have been meant to leave a field, so it's given up, even if
+  // it's a stroke that's drawn already. Any other gesture is kept, since the change's indexes and
+  // times are those of the show as it's drawn.
   if @gesture is some(held) and not held.has_moved() { cancel_gesture() }
   var next = copy @show
   cancel_gesture()
@@ -81,8 +82,6 @@ pub fn finish_gesture() {
 pub fn cancel_gesture() { @gesture = none }
 
 fn with_gesture(take show: Show, gesture: Gesture?) -> Show {
-  // A press on the lane makes a half-typed entry, so it mustn't renumber the breaks until it moves.
-  if gesture is some(:drag(drag)) and drag.to is none { return show }
-  if gesture is some(held) { held.apply(edit show) }
+  if gesture is some(held) and held.is_drawn() { held.apply(edit show) }
   show
 }

@@ -41,8 +41,18 @@ pub view BreakPanel(index: Size) {
       </button>
     </header>
     <div class="fields">
-      <TimeField label="Starts at" tenths={@talk.start} owner={@talk} on.enter={set_start(value)}/>
-      <TimeField label="Lasts" tenths={@talk.length()} owner={@talk} on.enter={set_length(value)}/>
+      <TimeField
+        label="Starts at"
+        tenths={@talk.start}
+        subject={@talk}
+        on.enter={set_start(value)}
+      />
+      <TimeField
+        label="Lasts"
+        tenths={@talk.length()}
+        subject={@talk}
+        on.enter={set_length(value)}
+      />
     </div>
     <label>
       "What the announcer says"

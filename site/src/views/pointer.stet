@@ -34,13 +34,6 @@ pub fn is_finger(event: PointerEvent) -> Bool { event.touch or event.pen }
 // tap. The browser marks those as ones that can't be canceled.
 pub fn stops_scrolling(touch: EventHandle) -> Bool { browser.event_of(touch)?.cancelable == false }
 
-// A mouse leaves a half-typed field as it's pressed, which makes the entry. A finger leaves it only
-// after a tap is over, and not at all for a drag. This does that now, and waits for the entry.
-pub fn leave_field() {
-  if document.active_element?.as<HTMLElement>() is some(field) { field.blur() }
-  await next_draw()
-}
-
 pub fn Pointer.new(event: PointerEvent) -> Pointer {
   Pointer {
     id: event.id,

@@ -14,7 +14,12 @@ pub view Settings() {
   <section class="panel" aria-label="Settings">
     <h2>"The band’s orders"</h2>
     <div class="fields">
-      <TimeField label="Show length" tenths={studio.timeline.length} on.enter={set_length(value)}/>
+      <TimeField
+        label="Show length"
+        tenths={studio.timeline.length}
+        subject="the show"
+        on.enter={set_length(value)}
+      />
       <label>
         "Band"
         <select value={studio.show.band} on.change={studio.change(it => it.band = value)}>

@@ -1,14 +1,14 @@
 import widgets/toasts
-import ../rules/timeline { Break, Time, max_length }
+import ../rules/timeline { Time, max_length }
 import ./words
 
-// A field for a time in tenths of a second. It goes back to showing `tenths` after each entry, and
-// whenever that changes. It does if its `owner` changes too, since that may be another break.
-pub view TimeField(label: Str, tenths: Int, owner: Break? = none, on.enter: Int) {
+// A field for a time in tenths of a second. `subject` is whatever has that time. The field goes
+// back to showing `tenths` after each entry, and whenever the time or its subject changes.
+pub view TimeField<T: Equal + Copy + Owned>(label: Str, tenths: Int, subject: T, on.enter: Int) {
   var typed: Text? = none
 
   task follow_time {
-    restart on tenths, owner
+    restart on tenths, subject
 
     @typed = none
   }

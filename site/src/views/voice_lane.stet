@@ -5,7 +5,8 @@ import ../rules/timeline { Break, Time }
 import ../state/breaks
 import ../state/selection
 import ../state/studio
-import ./pointer { Pointer, end_press, leave_field }
+import ./half_typed { leave_field }
+import ./pointer { Pointer, end_press }
 
 // A press that moves fewer pixels than this is a click.
 const drag_pixels = 4.0
@@ -23,6 +24,7 @@ fn time_at(x: F64, lane_width: F64) -> Time {
   (x / lane_width * F64(length)).round().to_int_clamped(0, length)
 }
 
+// This mustn't pick the break yet, for the reason that half_typed.stet gives.
 fn press(event: PointerEvent) {
   on_break = @pressed_grip.take()
   if event.button != 0 or studio.gesture is not none { return }
@@ -43,8 +45,6 @@ fn follow(event: PointerEvent) {
   drag_to(held, event)
 }
 
-// The break is picked as it's moved or let go. To pick it any sooner would take away a field that's
-// half typed before its entry was made.
 fn drag_to(held: Pointer, event: PointerEvent) {
   some(:drag(drag)) = studio.gesture else return
   if drag.to is none and held.shift(event).abs() < drag_pixels { return }
