@@ -15,7 +15,7 @@ pub Band is Json
 
 pub type Instrument = vibes | bell | horn | piano | strings | bass | kick | snare | cymbal
 
-// A hit may ring on into the next bar. `tick` and `ticks` are when it starts and how long it lasts.
+// A hit may last into the next bar. `tick` and `ticks` are when it starts and how long it lasts.
 // One that `rings_out` goes on past the end of the tune, if Ring out is on.
 pub data Hit {
   instrument: Instrument,
@@ -45,7 +45,7 @@ pub fn Band.play(self, bar: Bar, is_last: Bool) -> List<Hit> {
     :newsroom => newsroom_backing(bar.chord)
   }
 
-  @melody(bar, is_last: is_last) + backing
+  @melody(bar, is_last) + backing
 }
 
 // The lead plays the note aloud, on its step or swung a tick after it, and holds it to its end.
@@ -71,11 +71,12 @@ spec fn should_ring(band: Band, bar: Bar, hit: Hit) -> Bool {
   }
 }
 
-pub fn Band.melody(self, bar: Bar, is_last: Bool = false) -> List<Hit> {
-  ring = if @lead == :horn { 0 } else { 3 }
+fn Band.melody(self, bar: Bar, is_last: Bool) -> List<Hit> {
+  // A struck note sounds for an eighth longer than it's written. A blown one stops with the breath.
+  overhang = if @lead == :horn { 0 } else { 3 }
   bar.notes.map(note => {
     tick = @tick_of(note.first)
-    ticks = @tick_of(note.last + 1) - tick + ring
+    ticks = @tick_of(note.last + 1) - tick + overhang
     rings_out = is_last and note.last == steps_per_bar - 1
     Hit { instrument: @lead, pitch: note.pitch, tick, ticks, level: 0.3, rings_out }
   })

@@ -2,9 +2,9 @@ import ../rules/sketch
 
 test "the melody swings only in the swing quartet" {
   bar = sketch.bar("C C5 D5 . E5 - - . G5")
-  expect Band.swing.melody(bar).map(hit => (hit.pitch, hit.tick))
+  expect Band.swing.melody(bar, false).map(hit => (hit.pitch, hit.tick))
     == [(72, 0), (74, 4), (76, 10), (79, 22)]
-  expect Band.newsroom.melody(bar).map(hit => (hit.tick, hit.ticks))
+  expect Band.newsroom.melody(bar, false).map(hit => (hit.tick, hit.ticks))
     == [(0, 3), (3, 3), (9, 9), (21, 3)]
 }
 

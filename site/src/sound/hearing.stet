@@ -172,7 +172,8 @@ spec fn is_note(
     and sound.end >= time_of(start, version, position * 24 + (note.last + 1) * 3)
 }
 
-pub proof fn gap_is_heard(sounds: [Sound], arranged: Arrangement, index: Size) {
+// Having every hit of a gap's version is enough for the gap to be heard.
+pub proof fn hits_suffice_for_gap(sounds: [Sound], arranged: Arrangement, index: Size) {
   require index < arranged.versions.size and has_gap(sounds, arranged, index)
   claim is_gap_heard(sounds, arranged, index)
 
@@ -181,11 +182,11 @@ pub proof fn gap_is_heard(sounds: [Sound], arranged: Arrangement, index: Size) {
   prove every position, bar in version.bars {
     is_bar_heard(sounds, show.band, show.tune.bars[bar], start, version, position)
   } by {
-    bar_is_heard(sounds, show, start, version, ring_of(show, index, version), position)
+    hits_suffice_for_bar(sounds, show, start, version, ring_of(show, index, version), position)
   }
 }
 
-proof fn bar_is_heard(
+proof fn hits_suffice_for_bar(
   sounds: [Sound],
   show: Show,
   start: Time,

@@ -14,8 +14,11 @@ pub const ms_per_tenth = 100
 
 pub type Source = note(instrument: Instrument, pitch: Int, level: F64) | speech(Syllable)
 
-// It's silent before `start` and from `end` on, however long its instrument would ring. A note that
-// rings out has `ring_ms`, which is how much of it comes after the last bar line.
+// It's silent before `start` and from `end` on, however long its instrument would go on sounding.
+//
+// `ring_ms` is none unless Ring out is on and this is a note that rings. Then it's how much of the
+// note comes after the last bar line. So 0 isn't off: that note has no room to ring, and is still
+// faded out, inside the last bar.
 pub data Sound { start: Int, end: Int, source: Source, ring_ms: Int? = none }
   where 0 <= start <= end and 0 <= (ring_ms else 0) <= end - start
 
@@ -84,7 +87,7 @@ pub fn whole_show(arranged: Arrangement) -> List<Sound> {
   claim every index in 0..arranged.versions.size {
     hearing.is_gap_heard(result, arranged, index)
   } by {
-    hearing.gap_is_heard(result, arranged, index)
+    hearing.hits_suffice_for_gap(result, arranged, index)
   }
 
   claim never panics

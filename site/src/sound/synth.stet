@@ -51,7 +51,7 @@ fn play(edit samples: [F64], instrument: Instrument, frequency: F64, level: F64,
     :cymbal => hiss(edit samples, 8_500.0, 4.0 * rate / F64(samples.size))
     else => {
       written_ms = samples.size / samples_per_ms - ring_ms
-      ring(edit samples, frequency, timbre(instrument).sustained(written_ms, ring_ms))
+      oscillate(edit samples, frequency, timbre(instrument).sustained(written_ms, ring_ms))
     }
   }
 
@@ -78,7 +78,8 @@ fn Timbre.sustained(self, written_ms: Int, ring_ms: Int) -> Timbre {
   Timbre { ..self, mellowing: @mellowing * slowing, fading: @fading * slowing }
 }
 
-fn ring(edit samples: [F64], frequency: F64, timbre: Timbre) {
+// Every pitched note is made by this.
+fn oscillate(edit samples: [F64], frequency: F64, timbre: Timbre) {
   (mellow, fade) = (decay(timbre.mellowing), decay(timbre.fading))
   var phase = 0.0, step = 0.0, depth = timbre.depth, loudness = 1.0
   for i in 0..samples.size {
