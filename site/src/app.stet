@@ -5,6 +5,7 @@ import widgets/tooltips
 import ./state/breaks
 import ./state/files
 import ./state/player
+import ./state/recorder
 import ./state/selection
 import ./state/speaker { Speaker, WebAudio }
 import ./state/studio
@@ -27,7 +28,7 @@ claim never uses Speaker.queue except [player.play, player.sound_note]
 
 // `record` stops at any change too. A recording that went around it could have a join that has been
 // forbidden since it was begun.
-claim never uses Files.download except [files.record, files.save]
+claim never uses Files.download except [recorder.record, files.save]
 
 type Command = play | undo | redo | cancel
 

@@ -3,6 +3,8 @@ import uploads
 import widgets/menus
 import ../rules/examples { Example }
 import ../state/files
+import ../state/recorder
+import ../state/shelf
 import ../state/studio
 import ./words
 
@@ -38,20 +40,24 @@ pub view Toolbar() {
     <menus.Menu>
       view label() { <Icon name={icons.radio}/>"Start from…" }
       for example in Example.all {
-        <menus.MenuItem on.click={files.open(example.show(), example.title)}>
+        <menus.MenuItem on.click={shelf.open(example.show(), example.title)}>
           {example.title}
         </menus.MenuItem>
       }
-      for index, show in files.earlier_shows key index {
+      for index, show in shelf.earlier_shows key index {
         name = "Earlier show {index + 1}"
-        <menus.MenuItem on.click={files.open(show, name)}>
+        <menus.MenuItem on.click={shelf.open(show, name)}>
           "{name} ({show.tune.bars.size.with_noun("bar", "bars")}, {words.minutes(show.timeline.length)})"
         </menus.MenuItem>
       }
     </menus.Menu>
-    <button disabled={files.record.running} on.click={files.record()}>
+    <button disabled={recorder.record.running} on.click={recorder.record()}>
       <Icon name={icons.download}/>
-      if files.record.running { "Recording… {files.percent_recorded}%" } else { "Download WAV" }
+      if recorder.record.running {
+        "Recording… {recorder.percent_recorded}%"
+      } else {
+        "Download WAV"
+      }
     </button>
   </div>
 }
