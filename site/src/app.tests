@@ -4,7 +4,7 @@ import ./helpers/fake_speaker { FakeSpeaker }
 import ./helpers/opening_tabs { open_phrase_show, store_show }
 import ./helpers/reading_back { bars_in }
 import ./helpers/sample_shows { phrase_show }
-import ./helpers/steps { start_from }
+import ./helpers/steps { enter, start_from }
 import ./rules/sketch
 
 with test_tabs
@@ -123,4 +123,34 @@ test "a long show scrolls to keep the playhead in view" with Speaker = FakeSpeak
   tab.type("Playhead", "4000")
   tab.click("Play the show")
   expect becomes_true(5s, () => 0.0 < tab.bounding_box(css(".playhead")).x < 400.0)
+}
+
+test "the example in README.md runs as it's shown" {
+  set_time_limit(120s)
+  tab = open_tab("/")
+  start_from(tab, "Eight blank bars")
+  melodies = [
+    "E5 - G5 - E5 - C5 -", "F5 - A5 - F5 - C5 -", "G5 - E5 - C5 - E5 -", "D5 - - - G4 - - -",
+    "E5 - G5 - E5 - C5 -", "F5 - A5 - F5 - C5 -", "D5 - F5 - D5 - B4 -", "C5 - - - - - - -",
+  ]
+
+  for i, melody in melodies {
+    tab.click("Bar {i + 1}")
+    tab.type("Melody", melody)
+  }
+
+  tab.click("Break 1")
+  enter(tab, "Starts at", "0:08")
+  tab.type("What the announcer says", "Good evening, and welcome!")
+  expect tab.is_visible("Every gap fits")
+  tab.click("Gap 1")
+  expect tab.texts(css(".facts dd"))
+    == ["4 bars: 1, 6–8", "123.08 bpm, 2.6% faster", "0.2 s before the announcer"]
+  tab.click("Gap 2")
+  expect tab.texts(css(".facts dd"))
+    == ["16 bars: 1–5, 2–5, 2–8", "120 bpm, as written", "1.0 s before the show ends"]
+  tab.click("Download WAV")
+  expect becomes_true(5s, () => tab.downloads().size == 1)
+  expect tab.downloads()[0].name == "radio-show.wav"
+  expect tab.downloads()[0].body.size == 44 + 46_000 * 64
 }
